@@ -1,3 +1,50 @@
+import ./house { cottage }
+import ./household { Risk }
+import ./market { Needs, Offer }
+import ./point { Point }
+import ./money
+
+// A world that's small enough to work out by hand. Houses 0 and 1 are neighbors on island 0, and
+// house 2 is far away on island 1. Each has a rival's quote of $5,000, a budget of $6,000 and a
+// deductible of $2,000. Every season, a storm goes west over island 0 at `wind`. Rivals' prices are
+// down a tenth after the first season.
+pub fn tiny_world(wind: Int = 110) -> World {
+  storm = Storm {
+    name: "Ada",
+    track: [Point { x: 900.0 }, Point { x: -900.0 }],
+    peak_wind: wind,
+    eye_radius: 20,
+  }
+
+  World {
+    islands: ["Near", "Far"].map(name => Island { name, center: Point {}, coast: [] }),
+    households: [
+      tiny_household(0, 0, Point {}, [0, 90_000, 10_000, 0]),
+      tiny_household(1, 0, Point { x: 40.0 }, [0, 190_000, 30_000, 0]),
+      tiny_household(2, 1, Point { y: 900.0 }, [0, 0, 20_000, 80_000]),
+    ],
+    sample_years: List.filled(4, [storm]),
+    seasons: List.filled_by(season_count, i => Season {
+      storms: [storm],
+      price_level: if i == 0 { 100 } else { 90 },
+    }),
+  }
+}
+
+fn tiny_household(id: Size, island: Size, place: Point, claims: [money.Dollars]) -> Household {
+  Household {
+    house: House { ..cottage, id, island, place },
+    needs: Needs {
+      budget: 6000,
+      largest_deductible: 2000,
+      lowest_grade: if id == 2 { :b } else { :c },
+    },
+    usual_quotes: [Offer { insurer: :crown, premium: 5000, deductible: 2000, grade: :a }],
+    bare: Risk(claims),
+    shuttered: Risk(claims.map(amount => money.Dollars(amount / 2))),
+  }
+}
+
 test "a seed has a century on record, and every season's storms before any office exists" {
   world = World(5)
   expect world.past_century().size == 100

@@ -1,0 +1,118 @@
+// The player's office: its money, its decisions and its past. This is all that's saved.
+import json { Json }
+import ./market { Grade }
+import ./money { Dollars }
+import ./settlement { Split }
+import ./world { Seed, World, season_count }
+
+pub const starting_cash = 200_000
+
+// Each branch costs this much more than the last, and the first is free.
+const branch_price_step = 25_000
+
+// One finished season. `building` is what went on branches and shutters.
+pub data Entry {
+  policies: Size,
+  premiums: Dollars,
+  backup: Dollars,
+  building: Dollars,
+  claims: Split,
+}
+
+pub fn Entry.profit(self) -> Int { @premiums - @backup - @building - @claims.office }
+
+pub type Order =
+  | open_branch(island: Size)
+  | set_price(house: Size, premium: Dollars)
+  | withdraw(house: Size)
+  | fit_shutters(house: Size)
+  | set_backup(threshold: Dollars?)
+
+pub type Office {
+  pub readonly seed: Seed,
+  pub readonly cash: Dollars = starting_cash,
+  pub readonly grade: Grade = :b,
+  pub readonly branches: List<Size> = [],
+  pub readonly shutters: List<Size> = [],
+  // The price that's offered to each house. It stands from season to season.
+  pub readonly prices: Map<Int, Dollars> = Map(),
+  pub readonly backup_threshold: Dollars? = none,
+  // What has gone on branches and shutters this season.
+  pub readonly building: Dollars = 0,
+  pub readonly is_selling: Bool = true,
+  pub readonly ledger: List<Entry> = [],
+}
+  // The ledger accounts for every dollar.
+  claim @cash == starting_cash + @ledger.sum(entry => entry.profit()) - @building
+
+pub Office is Json
+
+pub fn Office.new(seed: Seed) -> Office { Office { seed } }
+
+pub fn Office.is_bankrupt(self) -> Bool { @ledger.any(entry => entry.claims.unpaid > 0) }
+
+pub fn Office.is_finished(self) -> Bool { @is_bankrupt() or @ledger.size >= season_count }
+
+// The season that's being played, counting from 0. Once the game is finished, it's the last one.
+pub fn Office.season(self) -> Size {
+  if @is_finished() { min(@ledger.size, season_count) - 1 } else { @ledger.size }
+}
+
+pub fn Office.branch_price(self) -> Dollars { @branches.size * branch_price_step }
+
+// Returns false if the order is refused.
+pub fn Office.follow(edit self, order: Order, world: World) -> ignorable Bool {
+  claim if not result { identical(self, old self) }
+
+  // Once the storms are in sight, it's too late to drop a customer or to find a backer.
+  claim if not old @is_selling { not result }
+  claim @seed == old @seed and identical(@ledger, old @ledger)
+
+  if not @is_selling { return false }
+  match order {
+    :open_branch(island) => {
+      if @branches.has(island) or not @spend(@branch_price()) { return false }
+      @branches.push(island)
+    }
+    :set_price(house, premium) => {
+      if not @branches.has(world.households[house].house.island) { return false }
+      @prices[house] = premium
+    }
+    :withdraw(house) => _ = @prices.swap_remove(house)
+    :fit_shutters(id) => {
+      house = world.households[id].house
+      if @shutters.has(id) or not @branches.has(house.island) { return false }
+      if not @spend(house.shutter_price()) { return false }
+      @shutters.push(id)
+    }
+    :set_backup(threshold) => @backup_threshold = threshold
+  }
+
+  true
+}
+
+fn Office.spend(edit self, price: Dollars) -> Bool {
+  if price > @cash { return false }
+  @cash -= price
+  @building += price
+  true
+}
+
+pub fn Office.stop_selling(edit self) {
+  claim identical(self, Office { ..old self, is_selling: false })
+
+  @is_selling = false
+}
+
+// Writes a season in the ledger, and starts selling for the next one if there is one.
+pub fn Office.record(edit self, entry: Entry, grade: Grade) {
+  require entry.building == @building
+  require entry.backup + entry.claims.office <= @cash + entry.premiums
+  claim @ledger == old @ledger + [entry] and @seed == old @seed
+
+  @cash = @cash + entry.premiums - entry.backup - entry.claims.office
+  @building = 0
+  @grade = grade
+  @ledger.push(entry)
+  @is_selling = not @is_finished()
+}

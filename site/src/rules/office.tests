@@ -1,0 +1,63 @@
+import ./world { tiny_world }
+
+const quiet_season = Entry {
+  policies: 1,
+  premiums: 900,
+  backup: 200,
+  building: 0,
+  claims: Split {},
+}
+
+test "the first branch is free, the second isn't, and neither can be bought twice" {
+  var office = Office(1)
+  expect office.follow(:open_branch(0), tiny_world()) and office.cash == 200_000
+  expect office.follow(:open_branch(1), tiny_world()) and office.cash == 175_000
+  expect not office.follow(:open_branch(1), tiny_world())
+}
+
+test "offers and shutters need a branch on the house's island" {
+  var office = Office(1)
+  office.follow(:open_branch(0), tiny_world())
+  expect not office.follow(:set_price(2, 100), tiny_world())
+  expect not office.follow(:fit_shutters(2), tiny_world())
+  expect office.follow(:fit_shutters(1), tiny_world()) and office.cash == 196_000
+  expect not office.follow(:fit_shutters(1), tiny_world())
+}
+
+test "an office can spend its last dollar, and no more" {
+  left = each(3999, 4000)
+  var office = Office(1)
+  office.follow(:open_branch(0), tiny_world())
+  office.record(Entry { ..quiet_season, claims: Split { office: 200_700 - left } }, :b)
+  expect office.follow(:fit_shutters(0), tiny_world()) == (left == 4000)
+}
+
+test "the game ends after the last season" {
+  var office = Office(1)
+  for season in 0..15 {
+    expect office.is_selling and office.season() == season
+    office.record(quiet_season, :a)
+  }
+
+  expect office.is_finished() and not office.is_selling and not office.is_bankrupt()
+  expect office.season() == 14 and office.cash == 210_500
+}
+
+test "one unpaid dollar is bankruptcy, and an empty safe alone isn't" {
+  unpaid = each(0, 1)
+  var office = Office(1)
+  office.record(Entry { ..quiet_season, claims: Split { office: 200_700, unpaid } }, :c)
+  expect office.is_bankrupt() == (unpaid == 1) and office.is_selling == (unpaid == 0)
+}
+
+test "a saved office comes back the same, unless its cash has been tampered with" {
+  var office = Office(1)
+  for order in [Order.open_branch(0), :set_price(1, 70), :fit_shutters(0), :set_backup(5)] {
+    office.follow(order, tiny_world())
+  }
+
+  office.record(Entry { ..quiet_season, building: 4000 }, :a)
+  saved = json.encode(office)
+  expect json.try_decode<Office>(saved) == office
+  expect json.try_decode<Office>(saved.replace("196700", "999999")) is none
+}
