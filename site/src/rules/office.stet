@@ -43,7 +43,10 @@ pub type Office {
   pub readonly ledger: List<Entry> = [],
 }
   // The ledger accounts for every dollar.
-  claim @cash == starting_cash + @ledger.sum(entry => entry.profit()) - @building
+  claim @cash
+    == starting_cash
+      + @ledger.sum(it => it.premiums - it.backup - it.building - it.claims.office)
+      - @building
 
 pub Office is Json
 

@@ -2,7 +2,7 @@ import ./house { cottage }
 import ./household { Risk }
 import ./market { Needs, Offer }
 import ./point { Point }
-import ./money
+import ./money { Dollars }
 
 // A world that's small enough to work out by hand. Houses 0 and 1 are neighbors on island 0, and
 // house 2 is far away on island 1. Each has a rival's quote of $5,000, a budget of $6,000 and a
@@ -31,7 +31,7 @@ pub fn tiny_world(wind: Int = 110) -> World {
   }
 }
 
-fn tiny_household(id: Size, island: Size, place: Point, claims: [money.Dollars]) -> Household {
+fn tiny_household(id: Size, island: Size, place: Point, claims: [Dollars]) -> Household {
   Household {
     house: House { ..cottage, id, island, place },
     needs: Needs {
@@ -41,7 +41,7 @@ fn tiny_household(id: Size, island: Size, place: Point, claims: [money.Dollars])
     },
     usual_quotes: [Offer { insurer: :crown, premium: 5000, deductible: 2000, grade: :a }],
     bare: Risk(claims),
-    shuttered: Risk(claims.map(amount => money.Dollars(amount / 2))),
+    shuttered: Risk(claims.map(amount => Dollars(amount / 2))),
   }
 }
 
