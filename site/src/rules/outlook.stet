@@ -1,0 +1,98 @@
+// What the sample years would do to the office, with the customers that it has now.
+import ./door { Door }
+import ./market { Grade }
+import ./money { Dollars }
+import ./office { Office }
+import ./settlement { Funds }
+import ./world { World }
+
+// The backer charges this percentage of its average payout, and this much of the payout's standard
+// deviation on top. The second part is what makes clustered customers dear to cover.
+const backer_markup = 110
+const backer_swing_charge = 14
+
+pub data SampleYear { index: Size, claimed: Dollars = 0, roofs: Size = 0 }
+
+pub data Outlook {
+  policies: Size,
+  premiums: Dollars,
+  // All the sample years, with the worst first.
+  years: List<SampleYear>,
+  // What those years would cost if no two customers shared their luck, also with the worst first.
+  scattered: List<Dollars>,
+  // The backer's price for the cover that the office wants, or 0 if it wants none.
+  backup_quote: Dollars,
+  // If the office can't afford that, it has no backer and pays nothing.
+  backup_paid: Dollars,
+  funds: Funds,
+}
+
+pub fn Outlook.new(world: World, office: Office, doors: [Door]) -> Outlook {
+  claim result.funds.cash == office.cash + result.premiums - result.backup_paid
+
+  customers = doors.filter(door => door.is_customer())
+  premiums = customers.sum(door => door.premium())
+  years = worst_first(world, customers, 0)
+  backup_quote = office.backup_threshold.map(threshold => backup_price(years, threshold)) else 0
+  is_affordable = backup_quote <= office.cash + premiums
+  backup_paid = if is_affordable { backup_quote } else { 0 }
+  Outlook {
+    policies: customers.size,
+    premiums,
+    years,
+    scattered: worst_first(world, customers, 1).map(year => year.claimed),
+    backup_quote,
+    backup_paid,
+    funds: Funds {
+      cash: office.cash + premiums - backup_paid,
+      threshold: if is_affordable { office.backup_threshold } else { none },
+    },
+  }
+}
+
+// With a `stagger`, each house lives through the same years in a different order from its
+// neighbors, so one storm never strikes two of them.
+fn worst_first(world: World, customers: [Door], stagger: Size) -> List<SampleYear> {
+  var years = List.filled_by(world.sample_years.size, index => SampleYear { index })
+  for door in customers {
+    for index, amount in world.households[door.house.id].risk(door.has_shutters).claims_by_year {
+      if amount == 0 { continue }
+      edit year = years[(index + stagger * door.house.id) % years.size]
+      year.claimed += amount
+      year.roofs += 1
+    }
+  }
+
+  years.sort_by(year => -year.claimed)
+  years
+}
+
+fn backup_price(years: [SampleYear], threshold: Dollars) -> Dollars {
+  payouts = years.map(year => max(year.claimed - threshold, 0))
+  average = payouts.sum() / payouts.size
+  variance = payouts.sum(payout => (payout - average).pow(2)) / payouts.size
+  (average * backer_markup + variance.isqrt() * backer_swing_charge).ceil_div(100)
+}
+
+pub fn Outlook.can_afford_backup(self) -> Bool { @backup_paid == @backup_quote }
+
+// The year that's matched or beaten once in a hundred.
+pub fn Outlook.hundred_year(self) -> SampleYear { @years[@years.size.ceil_div(100) - 1] }
+
+pub fn Outlook.ruinous_years(self) -> Size {
+  @years.count(year => @funds.divide(year.claimed).unpaid > 0)
+}
+
+// The office's part of an average year's claims, counting what it would fail to pay.
+pub fn Outlook.average_owed(self) -> Dollars {
+  @years.sum(year => year.claimed - @funds.divide(year.claimed).backer) / @years.size
+}
+
+pub fn Outlook.average_profit(self) -> Int { @premiums - @backup_paid - @average_owed() }
+
+// The inspector grades an office for next season by the risk that it runs in this one.
+pub fn Outlook.next_grade(self) -> Grade { grade_for(@ruinous_years(), @years.size) }
+
+fn grade_for(ruinous_years: Size, years: Size) -> Grade {
+  if ruinous_years * 100 <= years { :a } else if ruinous_years * 25 <= years { :b } else { :c }
+}

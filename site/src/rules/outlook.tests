@@ -1,0 +1,46 @@
+import ./door { doors_of, office_after }
+import ./office { Order }
+import ./world { tiny_world }
+
+const neighbors: List<Order> = [:set_price(0, 3000), :set_price(1, 2000)]
+
+fn outlook_after(orders: [Order]) -> Outlook {
+  office = office_after(orders)
+  Outlook(tiny_world(), office, doors_of(tiny_world(), office))
+}
+
+test "the sample years count customers, and not households that turned the office down" {
+  outlook = outlook_after(neighbors + [:set_price(2, 5500)])
+  expect (outlook.policies, outlook.premiums) == (2, 5000)
+  expect outlook.years.map(it => (it.index, it.claimed, it.roofs))
+    == [(1, 280_000, 2), (2, 40_000, 2), (0, 0, 0), (3, 0, 0)]
+  expect outlook.scattered == [200_000, 90_000, 30_000, 0]
+  expect outlook.ruinous_years() == 1 and outlook.next_grade() == :c
+  expect outlook.average_profit() == 5000 - 80_000
+}
+
+test "shutters lower the sample years' claims" {
+  expect outlook_after(neighbors + [:fit_shutters(1)]).years[0].claimed == 185_000
+}
+
+test "backup is priced by the backer's average payout and by how much that swings" {
+  outlook = outlook_after(neighbors + [:set_backup(80_000)])
+
+  // It pays $200,000 in one year of four, which averages $50,000 with a deviation of $86,602.
+  expect outlook.backup_paid == 55_000 + 12_125
+  expect outlook.funds == Funds { cash: 180_000 - 67_125, threshold: 80_000 }
+  expect outlook.ruinous_years() == 0 and outlook.average_owed() == 30_000
+}
+
+test "an office with no customers risks nothing and pays nothing" {
+  outlook = outlook_after([:set_backup(0)])
+  expect outlook.backup_quote == 0 and outlook.average_profit() == 0
+  expect outlook.hundred_year().claimed == 0
+}
+
+test "of 500 years, the fifth worst is the one in a hundred" {
+  years = List.filled_by(500, index => SampleYear { index })
+  expect Outlook { ..outlook_after([]), years }.hundred_year().index == 4
+}
+
+expect [0, 5, 6, 20, 21].map(ruinous => grade_for(ruinous, 500)) == [:a, :a, :b, :b, :c]
