@@ -27,7 +27,7 @@ pub fn Climate.year(self, edit rng: Rng) -> List<Storm> {
   var storms = List<Storm>()
   for choices in names.storms {
     storms.push(@storm(choices[rng.below(choices.size)], edit rng))
-    if rng.chance(0.5) { break }
+    if rng.chance(0.33) { break }
   }
 
   storms

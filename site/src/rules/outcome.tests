@@ -1,0 +1,79 @@
+import ./door { office_after }
+import ./office { Order }
+import ./world { Seed, tiny_world }
+
+const everyone: List<Order> = [:set_price(0, 3000), :set_price(1, 1000), :set_price(2, 1000)]
+
+fn outcome_for(world: World, office: Office) -> Outcome {
+  doors = doors_of(world, office)
+  Outcome(world, office.season(), doors, Outlook(world, office, doors).funds)
+}
+
+test "one track brings a whole street's claims, from east to west" {
+  claims = outcome_for(tiny_world(), office_after(everyone + [:fit_shutters(0)])).claims
+  expect claims.map(it => (it.loss.house, it.loss.amount)) == [(1, 23_000), (0, 10_250)]
+}
+
+test "a rival's customer claims nothing from the office" {
+  expect outcome_for(tiny_world(), office_after([:set_price(0, 5000)])).claims.is_empty()
+}
+
+test "the claims that come after the cash has gone are unpaid, and end the game" {
+  world = tiny_world(wind: 160)
+  var office = office_after(everyone)
+  expect outcome_for(world, office).claims.map(it => it.split)
+    == [Split { office: 98_000 }, Split { office: 82_000, unpaid: 16_000 }]
+  office.stop_selling()
+  close_season(edit office, world)
+  expect office.is_bankrupt() and office.cash == 0
+}
+
+test "a backer carries the office through that storm, and the season is closed only once" {
+  world = tiny_world(wind: 160)
+  var office = office_after(everyone[..2] + [:set_backup(80_000)])
+  close_season(edit office, world)
+  expect office.ledger.is_empty()
+
+  office.stop_selling()
+  close_season(edit office, world)
+  close_season(edit office, world)
+  expect office.ledger.map(entry => entry.claims) == [Split { office: 80_000, backer: 116_000 }]
+  expect office.cash == 175_000 + 4000 - 67_125 - 80_000
+}
+
+// Plays a whole game, selling to every household that's worth it. `kept_percent` is the backup's
+// threshold as a part of the cash, and a branch is opened when the cash is six times its price.
+pub fn play_shrewdly(
+  seed: Seed,
+  first_island: Size,
+  kept_percent: Size?,
+  seasons: Size = 15,
+) -> Office {
+  world = World(seed)
+  var office = Office(seed)
+  while not office.is_finished() and office.season() < seasons {
+    storms = outcome_for(world, office).storms
+    if office.cash >= 6 * office.branch_price() {
+      office.follow(
+        :open_branch((first_island + [0, 3, 1, 4, 2, 5, 5][office.branches.size]) % 6),
+        world,
+      )
+    }
+
+    for door in doors_of(world, office) { office.follow(door.shrewd_order(), world) }
+    office.follow(:set_backup(kept_percent.map(percent => office.cash * percent / 100)), world)
+    office.stop_selling()
+    expect outcome_for(world, office).storms == storms
+    close_season(edit office, world)
+  }
+
+  office
+}
+
+test "backup is worth its price: careful offices survive and grow, and many careless ones fail" {
+  careful = List.filled_by(24, i => play_shrewdly(i + 1, i % 6, 50))
+  careless = List.filled_by(24, i => play_shrewdly(i + 1, i % 6, none))
+  expect careful.all(office => not office.is_bankrupt())
+  expect careful.count(office => office.cash > 400_000) >= 12
+  expect careless.count(office => office.is_bankrupt()) >= 6
+}
