@@ -56,7 +56,7 @@ fn Shape.coast(self, edit rng: Rng) -> List<Point> {
       swell += (angle * frequency + phase).sin() / (frequency + 4.0)
     }
 
-    reach = 1.12 + 0.22 * swell
+    reach = 1.165 + 0.16 * (5.0 * swell).tanh()
     @place(angle.cos() * 102.0 * reach, angle.sin() * 76.0 * reach)
   })
 }

@@ -1,0 +1,17 @@
+// The game in progress. Only the office is stored, and the rest follows from it.
+import storage
+import ./rules/door { doors_of }
+import ./rules/office { Office }
+import ./rules/world { World }
+
+const first_seed = 2
+
+live saved = storage.slot("office", Office(first_seed))
+
+pub live office = @saved.value
+
+// The seed is a value of its own, so that the world is only made again when that changes.
+live seed = @office.seed
+pub live world = World(@seed)
+
+pub live doors = doors_of(@world, @office)

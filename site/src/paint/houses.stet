@@ -1,0 +1,58 @@
+// A house's roof shows who insures it, and its walls show what it's built of.
+import browser
+import ../rules/door { Door }
+import ../rules/house { Walls }
+import ./colors
+import ./pen { Pen, at, fill_box, fill_shape }
+
+table wall_color(walls: Walls) -> Str {
+  :timber   => "#d9b38c"
+  :block    => "#f6e7d0"
+  :concrete => "#e9f0f4"
+}
+
+// Half the length of the roof's ridge. Timber cottages have a gable, and villas are nearly flat.
+table half_ridge(walls: Walls) -> F64 {
+  :timber   => 0.5
+  :block    => 5.0
+  :concrete => 9.0
+}
+
+fn roof_color(door: Door) -> Literal {
+  if door.is_customer() { return colors.office }
+  if door.choice is none { colors.uninsured_roof } else { colors.rival_roof }
+}
+
+pub fn paint_house(pen: Pen, door: Door) {
+  house = door.house
+  pen.save()
+  pen.translate(house.place.x, house.place.y)
+  size = 0.85 + F64(house.value) / 1_100_000.0
+  pen.scale(size, size)
+
+  fill_box(pen, -8.0, 2.0, 21.0, 9.5, "#12301f55")
+  fill_box(pen, -10.0, -1.0, 20.0, 11.0, wall_color(house.walls))
+  fill_box(pen, -1.75, 3.0, 3.5, 7.0, "#5b4033")
+  for x in [-6.0, 6.0] { paint_window(pen, x, door.has_shutters) }
+
+  ridge = half_ridge(house.walls)
+  fill_shape(
+    pen,
+    [at(-12.5, 0.0), at(-ridge, -11.0), at(ridge, -11.0), at(12.5, 0.0)],
+    roof_color(door),
+  )
+  pen.close_path()
+  pen.stroke_style = "#14202c"
+  pen.line_width = 0.9
+  pen.stroke()
+  pen.restore()
+}
+
+fn paint_window(pen: Pen, x: F64, has_shutters: Bool) {
+  if has_shutters {
+    fill_box(pen, x - 3.5, 1.5, 7.0, 7.0, "#0796b5")
+    fill_box(pen, x - 0.3, 1.5, 0.6, 7.0, "#05505f")
+  } else {
+    fill_box(pen, x - 1.5, 3.0, 3.0, 3.0, "#3a4a5a")
+  }
+}
