@@ -24,5 +24,46 @@
   background: var(--background);
 }
 
-.game > header { grid-area: top }
-.game > main { grid-area: stage; position: relative }
+h1, h2, h3, p, dl { margin: 0 }
+h2, h3 { font-family: var(--font-heading); letter-spacing: 0 }
+
+.game > main { grid-area: stage; min-width: 0 }
+.stage { position: relative; display: grid; grid-template-rows: minmax(0, 1fr) auto; height: 100%; outline: none }
+
+/* The islands leave the northwest of the map empty, so cards go there. */
+.map-card {
+  position: absolute;
+  top: 14px;
+  left: 14px;
+  display: grid;
+  gap: 10px;
+  width: 336px;
+  max-height: calc(100% - 60px);
+  overflow-y: auto;
+  padding: 14px 16px;
+  border: 1px solid var(--border);
+  border-radius: 12px;
+  background: #0b1a27f2;
+  box-shadow: 0 10px 30px #0006;
+}
+.map-card > header { display: flex; align-items: start; justify-content: space-between }
+.map-card h2 { font-size: 1.45rem; line-height: 1.15 }
+.welcome { gap: 14px; padding: 22px }
+.welcome h2 { font-size: 2.2rem; line-height: 1.05 }
+
+.prompt { color: var(--primary); font-weight: 600 }
+.hint { color: var(--muted-foreground); font-size: 0.88rem; line-height: 1.35 }
+
+.figures { display: flex; flex-direction: column; gap: 1px }
+.figures > div { display: flex; justify-content: space-between; gap: 12px }
+.figures dt { color: var(--muted-foreground); font-weight: 400 }
+.figures dd { margin: 0; font-weight: 600; font-variant-numeric: tabular-nums; text-align: right }
+.figures .total { margin-top: 3px; padding-top: 4px; border-top: 1px solid var(--border) }
+.figures .total dt { color: inherit; font-weight: 600 }
+
+.legend { display: flex; flex-wrap: wrap; gap: 0 13px; color: var(--muted-foreground); font-size: 0.85rem }
+.map-legend { justify-content: center; padding: 5px 12px }
+.key { display: inline-flex; align-items: center; gap: 5px }
+.key i { width: 11px; height: 11px; border-radius: 2px; background: currentColor }
+.key.dot i { width: 9px; height: 9px; border-radius: 50% }
+.key.line i { width: 16px; height: 2px }

@@ -1,9 +1,12 @@
 // Under the Eye: a game about insuring the roofs of a chain of islands.
-import ./views/map { IslandMap }
+import widgets/tooltips
+import ./views/stage { Stage }
+import ./views/top_bar { TopBar }
 
 view Page() {
   <div class="game dark">
-    <header><h1>"Under the Eye"</h1></header>
-    <main><IslandMap/></main>
+    <TopBar/>
+    <main><Stage/></main>
+    <tooltips.Tooltips/>
   </div>
 }

@@ -1,7 +1,7 @@
 // The game in progress. Only the office is stored, and the rest follows from it.
 import storage
 import ./rules/door { doors_of }
-import ./rules/office { Office }
+import ./rules/office { Office, Order }
 import ./rules/world { World }
 
 const first_seed = 2
@@ -15,3 +15,10 @@ live seed = @office.seed
 pub live world = World(@seed)
 
 pub live doors = doors_of(@world, @office)
+
+// Gives the office some orders, of which it skips any that it has to refuse.
+pub fn give(orders: [Order]) {
+  var changed = copy @office
+  for order in orders { changed.follow(order, @world) }
+  @saved.set(changed)
+}

@@ -3,7 +3,7 @@ import browser
 import ../rules/door { Door }
 import ../rules/house { Walls }
 import ./colors
-import ./pen { Pen, at, fill_box, fill_shape }
+import ./pen { Pen, at, fill_box, fill_circle, fill_shape }
 
 table wall_color(walls: Walls) -> Str {
   :timber   => "#d9b38c"
@@ -54,5 +54,17 @@ fn paint_window(pen: Pen, x: F64, has_shutters: Bool) {
     fill_box(pen, x - 0.3, 1.5, 0.6, 7.0, "#05505f")
   } else {
     fill_box(pen, x - 1.5, 3.0, 3.0, 3.0, "#3a4a5a")
+  }
+}
+
+// Marks a household that has turned the office down, or a bargain that it hasn't yet taken.
+pub fn paint_sales_mark(pen: Pen, door: Door) {
+  if not door.has_branch or door.is_customer() { return }
+  if not door.has_refused() and not door.is_bargain() { return }
+  center = door.house.place + at(9.0, -11.0)
+  fill_circle(pen, center, 6.0, "#14202c")
+  fill_circle(pen, center, 4.8, if door.has_refused() { colors.unpaid } else { colors.bargain })
+  if door.has_refused() {
+    fill_box(pen, center.x - 3.0, center.y - 1.0, 6.0, 2.0, "#ffffff")
   }
 }

@@ -77,3 +77,6 @@ pub fn Door.shrewd_order(self) -> Order {
     :withdraw(@house.id)
   }
 }
+
+// Whether the household would pay the office at least twice what it claims in an average year.
+pub fn Door.is_bargain(self) -> Bool { @top_margin() is some(margin) and margin >= @average_claims }

@@ -4,7 +4,8 @@ import ./chain { Chain, Island }
 import ./climate { Climate }
 import ./house { House }
 import ./household { Household, move_in }
-import ./storm { Storm }
+import ./point { Point }
+import ./storm { Storm, category }
 
 pub type Seed = Int where 1 <= it <= 999_999, "Choose a number from 1 to 999,999."
 
@@ -44,6 +45,11 @@ pub fn World.new(seed: Seed) -> World {
 }
 
 pub fn World.past_century(self) -> [List<Storm>] { @sample_years[..recorded_year_count] }
+
+// The storms on record that brought the wind of a hurricane to a place.
+pub fn World.past_hurricanes_at(self, place: Point) -> List<Storm> {
+  @past_century().flat_map(storms => storms.filter(storm => category(storm.worst_wind(place)) > 0))
+}
 
 pub fn sample_year_name(index: Int) -> Text {
   if index < recorded_year_count {

@@ -5,12 +5,18 @@ import extra/zoomable/buttons
 import ../game
 import ../paint/camera { Camera, closest_zoom }
 import ../paint/houses
-import ../paint/pen { Pen, fresh_pen }
+import ../paint/pen { Pen, at, fresh_pen, stroke_circle }
 import ../paint/terrain
 import ../paint/tracks
 import ../rules/point { Point }
+import ../selection { Selection }
+
+// A press this near a house, or an island's center, chooses it.
+const house_reach = 21.0
+const island_reach = 115.0
 
 var camera = Camera {}
+var hovered: Selection? = none
 
 fn paint_map(pen: Pen) {
   corner = @camera.to_screen(Point {})
@@ -18,12 +24,36 @@ fn paint_map(pen: Pen) {
   pen.scale(@camera.scale(), @camera.scale())
   terrain.paint_sea(pen)
   for island in game.world.islands { terrain.paint_shallows(pen, island) }
-  for storms in game.world.past_century() {
-    for storm in storms { tracks.paint_past_track(pen, storm) }
-  }
-
+  paint_history(pen)
   for island in game.world.islands { terrain.paint_land(pen, island) }
   for door in game.doors { houses.paint_house(pen, door) }
+  for door in game.doors { houses.paint_sales_mark(pen, door) }
+  paint_halo(pen, @hovered, "#ffffff80")
+  paint_halo(pen, selection.chosen, "#ffffff")
+}
+
+// With a place chosen, only the storms that struck it are shown.
+fn paint_history(pen: Pen) {
+  if selection.chosen is none {
+    for storms in game.world.past_century() {
+      for storm in storms { tracks.paint_past_track(pen, storm) }
+    }
+  } else {
+    for storm in selection.past_hurricanes { tracks.paint_past_track(pen, storm, emphasis: 2.6) }
+  }
+}
+
+fn paint_halo(pen: Pen, around: Selection?, color: Str) {
+  some(:house(id)) = around else return
+  door = game.doors.get(id) else return
+  stroke_circle(pen, door.house.place, 19.0, color, 2.5)
+}
+
+fn thing_under(event: PointerEvent) -> Selection? {
+  place = @camera.to_map(at(event.x, event.y))
+  nearest = try game.doors.min_by(door => door.house.place.distance_to(place))
+  if nearest.house.place.distance_to(place) < house_reach { return :house(nearest.house.id) }
+  :island(try game.world.islands.find_where(it => it.center.distance_to(place) < island_reach))
 }
 
 fn measure(canvas: HTMLCanvasElement) {
@@ -41,7 +71,7 @@ pub view IslandMap() {
   var pointers = gestures.Pointers()
 
   task repaint {
-    restart on @camera, game.office
+    restart on @camera, @hovered, game.office, selection.chosen
 
     await next_draw()
     canvas = document.element("canvas#map")
@@ -53,17 +83,39 @@ pub view IslandMap() {
       id="map"
       role="img"
       aria-label="A map of the islands"
+      class.pointing={@hovered is not none}
       on.mount={measure(element)}
       on.pointerdown={@pointers.press(event)}
-      on.pointermove={if @pointers.move(event) is some(motion) { @camera.follow(motion) }}
-      on.pointerup={@pointers.lift(event)}
+      on.pointermove={
+        if @pointers.move(event) is some(motion) { @camera.follow(motion) }
+        @hovered = thing_under(event)
+      }
+      on.pointerup={if @pointers.lift(event) { selection.choose(thing_under(event)) }}
+      on.pointerleave={@hovered = none}
       on.pointercancel={@pointers.cancel(event)}
       on.wheel.prevent={@camera.follow(gestures.wheel(event, always_zooms: true))}
     ></canvas>
+    <IslandSigns/>
     <buttons.Buttons
       can_zoom_in={@camera.zoom.scale < closest_zoom}
       can_zoom_out={@camera.zoom.scale > 1.0}
       on.zoom={zoom_by(value)}
     />
   </div>
+}
+
+view IslandSigns() {
+  for index, island in game.world.islands key index {
+    spot = @camera.to_screen(island.center + at(0.0, 100.0))
+    <button
+      class="sign plain"
+      class.open={game.office.branches.has(index)}
+      aria-pressed={selection.chosen == :island(index)}
+      style.left="{spot.x}px"
+      style.top="{spot.y}px"
+      on.click={selection.choose(:island(index))}
+    >
+      {island.name}
+    </button>
+  }
 }

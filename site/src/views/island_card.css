@@ -1,0 +1,16 @@
+.street h3 { margin-bottom: 4px; font-size: 1.1rem }
+.street small { font: 0.85rem var(--font-sans) }
+.lots { display: flex; align-items: center; gap: 3px }
+.cover { margin-left: auto }
+
+.lot {
+  width: 25px;
+  height: 27px;
+  border-radius: 12px 12px 3px 3px;
+  background: var(--accent);
+  font-weight: 600;
+  text-align: center;
+}
+.lot:hover { box-shadow: 0 0 0 2px white }
+.lot.customer { background: var(--primary); color: var(--primary-foreground) }
+.lot.refused { background: #a52a33 }

@@ -1,0 +1,32 @@
+import test_tabs { css, open_tab }
+import ./steps { figure, open_office }
+
+with test_tabs
+
+test "an island's card adds up the roofs that are worth covering" {
+  tab = open_tab("/")
+  tab.click("Conch Key")
+  expect tab.texts(css(".map-card dd")) == ["9 of 16", "$49,773", "$38,659"]
+}
+
+test "covering a street skips the house that would lose money, and lasts through a reload" {
+  tab = open_office()
+  tab.click("Cover Nutmeg Lane")
+  tab.reload()
+  tab.click("Conch Key")
+  expect tab.texts(css(".lot.customer")) == ["1", "3", "4", "5", "6"]
+  expect figure(tab, "Roofs") == "5"
+  tab.click("Drop Nutmeg Lane")
+  expect figure(tab, "Roofs") == "0" and tab.is_disabled("Drop Nutmeg Lane")
+}
+
+test "each branch costs more, until the office can't afford one" {
+  tab = open_office()
+  for (island, price) in [("Marigold", 25), ("Tamarind", 50), ("Belle Rive", 75)] {
+    tab.click(island)
+    tab.click("Open a branch for ${price},000")
+  }
+
+  tab.click("Petite Anse")
+  expect figure(tab, "Cash") == "$50,000" and tab.is_disabled("Open a branch for $100,000")
+}

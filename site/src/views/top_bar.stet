@@ -1,0 +1,20 @@
+// The title, and how the office stands.
+import icons { Icon }
+import ../game
+import ../rules/money { dollars }
+import ../rules/world { first_year, season_count }
+import ./parts { Figure }
+
+pub view TopBar() {
+  live season = game.office.season()
+
+  <header class="top-bar">
+    <h1><Icon name={icons.tornado}/>"Under the Eye"</h1>
+    <dl class="standing">
+      <Figure label="Season {@season + 1} of {season_count}" value="{first_year + @season}"/>
+      <Figure label="Cash" value={dollars(game.office.cash)}/>
+      <Figure label="Roofs" value="{game.doors.count(door => door.is_customer())}"/>
+      <Figure label="Grade" value={game.office.grade.letter}/>
+    </dl>
+  </header>
+}
