@@ -1,6 +1,6 @@
 // All money in the game is in whole dollars, so nothing is ever lost to rounding.
 
-pub type Dollars = Int where it >= 0
+pub type Dollars = Int where it >= 0, "Give a whole number of dollars, from 0 up."
 
 pub fn dollars(amount: Int) -> Text {
   if amount < 0 { "−${amount.abs().with_commas()}" } else { "${amount.with_commas()}" }

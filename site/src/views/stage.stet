@@ -5,6 +5,7 @@ import ../rules/money { dollars }
 import ../rules/office { starting_cash }
 import ../rules/world { season_count }
 import ../selection
+import ./house_card { HouseCard }
 import ./island_card { IslandCard }
 import ./map { IslandMap }
 import ./parts { Key }
@@ -15,6 +16,7 @@ pub view Stage() {
     <Legend/>
     match selection.chosen {
       some(:island(index)) => <IslandCard index={index}/>
+      some(:house(id)) => <HouseCard key={id} door={game.doors[id]}/>
       else => if game.office.branches.is_empty() { <Welcome/> }
     }
   </div>

@@ -1,0 +1,74 @@
+import test_tabs { BrowserTab, css, open_tab }
+import ./steps { color_at, figure, house_pixel, map, open_office, press_at }
+
+with test_tabs
+
+fn name_price(tab: BrowserTab, price: Str) {
+  tab.type("Your price", price)
+  tab.press("enter")
+}
+
+test "a press on a house shows its needs, and why it chose its insurer" {
+  tab = open_tab("/")
+  press_at(tab, map, house_pixel(tab, 48))
+  expect tab.texts(css(".map-card h2")) == ["1 Nutmeg Lane"]
+  expect tab.texts(css(".map-card dd")) == ["$90,000", "$5,920", "$4,500", "Any", "$4,638"]
+  expect tab.texts(css(".offers b")) == ["$7,150", "$5,180", "$4,910"]
+  expect tab.texts(css(".offers small")) == ["Over budget", "Their choice", "High deductible"]
+  expect not tab.is_visible("Your price")
+}
+
+test "a household comes and goes as the price changes" {
+  tab = open_office()
+  tab.click("1 Nutmeg Lane")
+  for (price, answer) in [
+    ("5179", "Their choice"), ("5180", "No cheaper"), ("5921", "Over budget"),
+  ] {
+    name_price(tab, price)
+    expect tab.texts(css(".yours small")) == [answer]
+  }
+
+  tab.click("Ask top price, $5,179")
+  expect tab.value("Your price") == "5179" and figure(tab, "Roofs") == "1"
+  tab.type("Slide your price", "3000")
+  expect tab.texts(css(".yours b")) == ["$3,000"]
+  tab.click("Withdraw")
+  expect tab.value("Your price") == "" and figure(tab, "Roofs") == "0"
+}
+
+test "a price that isn't whole dollars changes nothing" {
+  tab = open_office()
+  tab.click("1 Nutmeg Lane")
+  for price in ["5000", "-5", "12.50", "lots", "99999999999999999999"] {
+    name_price(tab, price)
+    expect tab.texts(css(".yours b")) == ["$5,000"]
+  }
+}
+
+test "a price that's left in its field goes to its own house, and not to the next" {
+  tab = open_office()
+  tab.click("1 Nutmeg Lane")
+  tab.type("Your price", "900")
+  press_at(tab, map, house_pixel(tab, 49))
+  expect tab.value("Your price") == ""
+  tab.click("All of Conch Key")
+  expect tab.texts(css(".lot.customer")) == ["1"]
+}
+
+test "a household that needs grade A won't take even a free policy" {
+  tab = open_office()
+  tab.click("2 Skiff Street")
+  name_price(tab, "0")
+  expect tab.texts(css(".yours small")) == ["Grade too low"] and figure(tab, "Roofs") == "0"
+}
+
+test "shutters are paid for once, lower the claims, and show on the map" {
+  tab = open_office()
+  tab.click("1 Nutmeg Lane")
+  tab.click("Fit shutters, $3,800")
+  expect figure(tab, "Cash") == "$196,200" and figure(tab, "Claims in an average year") == "$2,245"
+  expect tab.is_visible("Its shutters save $2,393 of claims in an average year.")
+  expect not tab.is_visible("Fit shutters, $3,800")
+  tab.resize(2400, 1800)
+  expect color_at(tab, map, house_pixel(tab, 48, x: 7.4, y: 5.0)) == "#0796b5"
+}
