@@ -2,9 +2,13 @@
 
 @palette { color: #f7b733; gray: cool }
 
-:root, .dark {
+:root {
   --font-size: 14px;
   --font-heading: "Iowan Old Style", "Palatino Linotype", Palatino, Georgia, "Liberation Serif", serif;
+}
+
+/* The game is always dark, like its sea. */
+.game {
   --background: #0a1722;
   --card: #0e1f2d;
   --popover: #0e1f2d;
@@ -15,9 +19,7 @@
   --primary: #f7b733;
   --primary-hover: #ffca5c;
   --primary-foreground: #201500;
-}
 
-.game {
   display: grid;
   grid-template: "top top" auto "stage desk" minmax(0, 1fr) / minmax(0, 1fr) clamp(370px, 30vw, 480px);
   height: 100dvh;
@@ -51,19 +53,36 @@ h2, h3 { font-family: var(--font-heading); letter-spacing: 0 }
 .welcome { gap: 14px; padding: 22px }
 .welcome h2 { font-size: 2.2rem; line-height: 1.05 }
 
+.desk {
+  grid-area: desk;
+  display: flex;
+  flex-direction: column;
+  overflow-y: auto;
+  border-left: 1px solid var(--border);
+  background: var(--card);
+  outline: none;
+}
+.desk > section, .desk > footer { display: grid; gap: 7px; padding: 11px 16px }
+.desk > * + * { border-top: 1px solid var(--border) }
+.desk header { display: flex; align-items: baseline; justify-content: space-between; gap: 8px }
+.desk h2 { font-size: 1.25rem }
+.desk > footer { position: sticky; bottom: 0; margin-top: auto; background: var(--card) }
+
+.split-bar { display: flex; height: 10px; overflow: hidden; border-radius: 5px; background: var(--accent) }
+
 .prompt { color: var(--primary); font-weight: 600 }
 .hint { color: var(--muted-foreground); font-size: 0.88rem; line-height: 1.35 }
 
 .figures { display: flex; flex-direction: column; gap: 1px }
-.figures > div { display: flex; justify-content: space-between; gap: 12px }
-.figures dt { color: var(--muted-foreground); font-weight: 400 }
+.figures > div { display: flex; align-items: baseline; justify-content: space-between; gap: 12px }
+.figures dt { color: var(--muted-foreground); font-size: 0.97rem; font-weight: 400 }
 .figures dd { margin: 0; font-weight: 600; font-variant-numeric: tabular-nums; text-align: right }
 .figures .total { margin-top: 3px; padding-top: 4px; border-top: 1px solid var(--border) }
 .figures .total dt { color: inherit; font-weight: 600 }
 
 .legend { display: flex; flex-wrap: wrap; gap: 0 13px; color: var(--muted-foreground); font-size: 0.85rem }
 .map-legend { justify-content: center; padding: 5px 12px }
-.key { display: inline-flex; align-items: center; gap: 5px }
-.key i { width: 11px; height: 11px; border-radius: 2px; background: currentColor }
+.key { display: inline-flex; align-items: baseline; gap: 5px }
+.key i { align-self: center; width: 11px; height: 11px; border-radius: 2px; background: currentColor }
 .key.dot i { width: 9px; height: 9px; border-radius: 50% }
 .key.line i { width: 16px; height: 2px }

@@ -1,5 +1,6 @@
 // Under the Eye: a game about insuring the roofs of a chain of islands.
 import widgets/tooltips
+import ./views/bad_years { BadYears }
 import ./views/stage { Stage }
 import ./views/top_bar { TopBar }
 
@@ -7,6 +8,7 @@ view Page() {
   <div class="game dark">
     <TopBar/>
     <main><Stage/></main>
+    <aside class="desk"><BadYears/></aside>
     <tooltips.Tooltips/>
   </div>
 }

@@ -2,6 +2,7 @@
 import storage
 import ./rules/door { doors_of }
 import ./rules/office { Office, Order }
+import ./rules/outlook { Outlook }
 import ./rules/world { World }
 
 const first_seed = 2
@@ -15,6 +16,7 @@ live seed = @office.seed
 pub live world = World(@seed)
 
 pub live doors = doors_of(@world, @office)
+pub live outlook = Outlook(@world, @office, @doors)
 
 // Gives the office some orders, of which it skips any that it has to refuse.
 pub fn give(orders: [Order]) {

@@ -1,9 +1,13 @@
 // A house's roof shows who insures it, and its walls show what it's built of.
 import browser
+import math { tau }
+import random
 import ../rules/door { Door }
-import ../rules/house { Walls }
+import ../rules/house { House, Walls }
+import ../rules/money { Dollars }
+import ../rules/point { Point }
 import ./colors
-import ./pen { Pen, at, fill_box, fill_circle, fill_shape }
+import ./pen { Pen, at, fill_box, fill_circle, fill_shape, stroke_line }
 
 table wall_color(walls: Walls) -> Str {
   :timber   => "#d9b38c"
@@ -66,5 +70,17 @@ pub fn paint_sales_mark(pen: Pen, door: Door) {
   fill_circle(pen, center, 4.8, if door.has_refused() { colors.unpaid } else { colors.bargain })
   if door.has_refused() {
     fill_box(pen, center.x - 3.0, center.y - 1.0, 6.0, 2.0, "#ffffff")
+  }
+}
+
+// A red glow and scattered planks, which grow with the part of the house that's claimed for.
+pub fn paint_wreckage(pen: Pen, house: House, claimed: Dollars) {
+  if claimed == 0 { return }
+  severity = min(F64(claimed) / F64(house.value), 1.0).sqrt()
+  fill_circle(pen, house.place, 15.0 + 7.0 * severity, "#e5303ec8")
+  var rng = random.new(house.id)
+  for _ in 0..(2.0 + 9.0 * severity).to_int_clamped() {
+    start = house.place + Point.toward(rng.float() * tau) * (13.0 + 8.0 * rng.float())
+    stroke_line(pen, [start, start + Point.toward(rng.float() * tau) * 4.5], "#ffe3a3", 1.6)
   }
 }

@@ -10,3 +10,16 @@ pub fn paint_past_track(pen: Pen, storm: Storm, emphasis: F64 = 1.0) {
   stroke_line(pen, storm.track, colors.of_category(level), 1.0 + 0.2 * F64(level))
   pen.global_alpha = 1
 }
+
+// The band that a storm's ring has swept, as far as it has come.
+pub fn paint_swath(pen: Pen, storm: Storm, progress: F64) {
+  path = storm.track_until(progress)
+  color = colors.of_category(category(storm.peak_wind))
+  pen.save()
+  pen.global_alpha = 0.2
+  stroke_line(pen, path, color, 2.0 * F64(storm.ring_radius()))
+  pen.global_alpha = 0.8
+  pen.set_line_dash([2, 9])
+  stroke_line(pen, path, color, 2.5)
+  pen.restore()
+}

@@ -76,8 +76,16 @@ fn backup_price(years: [SampleYear], threshold: Dollars) -> Dollars {
 
 pub fn Outlook.can_afford_backup(self) -> Bool { @backup_paid == @backup_quote }
 
-// The year that's matched or beaten once in a hundred.
-pub fn Outlook.hundred_year(self) -> SampleYear { @years[@years.size.ceil_div(100) - 1] }
+// The rank of the year that's matched or beaten once in a hundred.
+fn Outlook.hundredth(self) -> Int { @years.size.ceil_div(100) - 1 }
+
+pub fn Outlook.hundred_year(self) -> SampleYear { @years[@hundredth()] }
+
+// How many times worse that year is than it would be if the customers were scattered.
+pub fn Outlook.clustering(self) -> F64? {
+  if @scattered[@hundredth()] == 0 { return none }
+  F64(@hundred_year().claimed) / F64(@scattered[@hundredth()])
+}
 
 pub fn Outlook.ruinous_years(self) -> Size {
   @years.count(year => @funds.divide(year.claimed).unpaid > 0)

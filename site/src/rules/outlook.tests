@@ -15,6 +15,7 @@ test "the sample years count customers, and not households that turned the offic
   expect outlook.years.map(it => (it.index, it.claimed, it.roofs))
     == [(1, 280_000, 2), (2, 40_000, 2), (0, 0, 0), (3, 0, 0)]
   expect outlook.scattered == [200_000, 90_000, 30_000, 0]
+  expect outlook.clustering() == 1.4
   expect outlook.ruinous_years() == 1 and outlook.next_grade() == :c
   expect outlook.average_profit() == 5000 - 80_000
 }
@@ -35,7 +36,7 @@ test "backup is priced by the backer's average payout and by how much that swing
 test "an office with no customers risks nothing and pays nothing" {
   outlook = outlook_after([:set_backup(0)])
   expect outlook.backup_quote == 0 and outlook.average_profit() == 0
-  expect outlook.hundred_year().claimed == 0
+  expect outlook.hundred_year().claimed == 0 and outlook.clustering() is none
 }
 
 test "of 500 years, the fifth worst is the one in a hundred" {

@@ -26,6 +26,7 @@ fn paint_map(pen: Pen) {
   for island in game.world.islands { terrain.paint_shallows(pen, island) }
   paint_history(pen)
   for island in game.world.islands { terrain.paint_land(pen, island) }
+  if selection.chosen_rank is some(rank) { paint_sample_year(pen, game.outlook.years[rank].index) }
   for door in game.doors { houses.paint_house(pen, door) }
   for door in game.doors { houses.paint_sales_mark(pen, door) }
   paint_halo(pen, @hovered, "#ffffff80")
@@ -40,6 +41,15 @@ fn paint_history(pen: Pen) {
     }
   } else {
     for storm in selection.past_hurricanes { tracks.paint_past_track(pen, storm, emphasis: 2.6) }
+  }
+}
+
+fn paint_sample_year(pen: Pen, index: Size) {
+  for storm in game.world.sample_years[index] { tracks.paint_swath(pen, storm, 1.0) }
+  for door in game.doors {
+    if not door.is_customer() { continue }
+    risk = game.world.households[door.house.id].risk(door.has_shutters)
+    houses.paint_wreckage(pen, door.house, risk.claims_by_year[index])
   }
 }
 
@@ -109,7 +119,7 @@ view IslandSigns() {
     spot = @camera.to_screen(island.center + at(0.0, 100.0))
     <button
       class="sign plain"
-      class.open={game.office.branches.has(index)}
+      class.open={game.office.branches.has(Size(index))}
       aria-pressed={selection.chosen == :island(index)}
       style.left="{spot.x}px"
       style.top="{spot.y}px"

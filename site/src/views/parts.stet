@@ -1,5 +1,8 @@
 // Small pieces that several panels use.
 import icons { Icon }
+import ../paint/colors
+import ../rules/money { dollars }
+import ../rules/settlement { Split }
 import ../selection
 
 // One line of a <dl class="figures">.
@@ -21,4 +24,26 @@ pub view Card(title: Str, subtitle: Str, children: view()) {
     </header>
     children()
   </section>
+}
+
+// Some claims, and who pays them.
+pub view SplitFigures(split: Split) {
+  <div class="split-bar" aria-hidden="true">
+    <i style.flex-grow="{split.office}" style.background-color={colors.office}></i>
+    <i style.flex-grow="{split.unpaid}" style.background-color={colors.unpaid}></i>
+    <i style.flex-grow="{split.backer}" style.background-color={colors.backer}></i>
+  </div>
+  <dl class="figures split-figures">
+    <div>
+      <dt><Key color={colors.office} label="Paid by you"/></dt><dd>{dollars(split.office)}</dd>
+    </div>
+    <div>
+      <dt><Key color={colors.backer} label="Paid by your backer"/></dt>
+      <dd>{dollars(split.backer)}</dd>
+    </div>
+    <div>
+      <dt><Key color={colors.unpaid} label="Left unpaid"/></dt><dd>{dollars(split.unpaid)}</dd>
+    </div>
+    <Figure class="total" label="All claims" value={dollars(split.total())}/>
+  </dl>
 }

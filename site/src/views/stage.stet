@@ -5,6 +5,7 @@ import ../rules/money { dollars }
 import ../rules/office { starting_cash }
 import ../rules/world { season_count }
 import ../selection
+import ./bad_years { BadYearCard }
 import ./house_card { HouseCard }
 import ./island_card { IslandCard }
 import ./map { IslandMap }
@@ -17,7 +18,8 @@ pub view Stage() {
     match selection.chosen {
       some(:island(index)) => <IslandCard index={index}/>
       some(:house(id)) => <HouseCard key={id} door={game.doors[id]}/>
-      else => if game.office.branches.is_empty() { <Welcome/> }
+      some(:bad_year(rank)) => <BadYearCard rank={rank}/>
+      none => if game.office.branches.is_empty() { <Welcome/> }
     }
   </div>
 }

@@ -1,0 +1,47 @@
+// The figures for Nutmeg Lane were added up outside the program, from its houses' yearly claims.
+import test_tabs { BrowserTab, css }
+import ../rules/point { Point }
+import ./steps { color_at, house_pixel, map, open_office, press_at }
+
+with test_tabs
+
+const chart = "#bad-years"
+
+// The pixel of a bar that stands for an amount, while the chart's top is $400,000.
+fn bar_pixel(tab: BrowserTab, rank: Int, thousands: Int) -> Point {
+  unscaled = Point { x: 52.2 + 12.48 * F64(rank), y: 158.0 - 150.0 * F64(thousands) / 400.0 }
+  unscaled * (tab.bounding_box(css(chart)).width / 360.0)
+}
+
+pub fn bar_color(tab: BrowserTab, rank: Int, thousands: Int) -> Text {
+  color_at(tab, chart, bar_pixel(tab, rank, thousands))
+}
+
+test "the chart's bars are as tall as their claims, and red above the office's funds" {
+  tab = open_office()
+  expect tab.texts(css(".tiles dd")) == ["$0", "0 of 0", "–"]
+  tab.click("Cover Nutmeg Lane")
+  expect tab.texts(css(".tiles dd")) == ["$288k", "5 of 5", "3.1×"]
+
+  // The funds are $219k, the worst year is $330k and would be $125k if scattered, and the fifth is
+  // $288k.
+  expect [125, 208, 230, 322, 340].map(amount => bar_color(tab, 0, amount))
+    == ["#ffffff", "#f7b733", "#f2555f", "#f2555f", "#000000"]
+  expect [280, 312].map(amount => bar_color(tab, 4, amount)) == ["#f2555f", "#000000"]
+}
+
+test "a press on a bar tells of its year, and marks its claims on the map" {
+  tab = open_office()
+  tab.click("Cover Nutmeg Lane")
+  yards = [48, 45].map(id => house_pixel(tab, id, y: -14.5))
+  before = yards.map(yard => color_at(tab, map, yard))
+  press_at(tab, chart, bar_pixel(tab, 3, 50))
+  expect tab.texts(css(".map-card h2")) == ["1983 again"]
+  expect tab.texts(css(".map-card dd")) == ["$219,356", "$0", "$87,212", "$306,568"]
+  expect color_at(tab, map, yards[0]) != before[0] and color_at(tab, map, yards[1]) == before[1]
+
+  tab.click("A milder year")
+  expect tab.texts(css(".map-card h2")) == ["Sample year 247"]
+  tab.click("Map the worst")
+  expect tab.texts(css(".map-card h2")) == ["2021 again"] and tab.is_disabled("A worse year")
+}
