@@ -1,6 +1,6 @@
 // Under the Eye: a game about insuring the roofs of a chain of islands.
 import widgets/tooltips
-import ./views/bad_years { BadYears }
+import ./views/plan { Plan }
 import ./views/stage { Stage }
 import ./views/top_bar { TopBar }
 
@@ -8,7 +8,7 @@ view Page() {
   <div class="game dark">
     <TopBar/>
     <main><Stage/></main>
-    <aside class="desk"><BadYears/></aside>
+    <aside class="desk"><Plan/></aside>
     <tooltips.Tooltips/>
   </div>
 }

@@ -1,0 +1,92 @@
+// The desk while policies are on sale: the backup cover, and what the season should bring.
+import ../game
+import ../rules/money { Dollars, dollars, signed_dollars }
+import ../rules/world { sample_year_count }
+import ./bad_years { BadYears }
+import ./parts { Figure }
+
+// The amounts that the slider stops at. They spread out, to suit an office of any size.
+const thresholds: List<Dollars> = [
+  0, 10, 25, 50, 75, 100, 125, 150, 175, 200, 250, 300, 350, 400, 500, 600, 700, 800, 1000, 1250,
+  1500, 2000, 2500, 3000,
+].map(thousands => Dollars(thousands * 1000))
+
+const first_threshold = 100_000
+
+pub view Plan() {
+  <BadYears/>
+  <Backup/>
+  <Forecast/>
+  <footer><Odds/></footer>
+}
+
+view Backup() {
+  <section aria-label="Backup">
+    <header>
+      <h2><label for="backup">"Backup cover"</label></h2>
+      <input
+        id="backup"
+        type="checkbox"
+        role="switch"
+        checked={game.office.backup_threshold is not none}
+        on.change={game.give([:set_backup(if checked { first_threshold } else { none })])}
+      />
+    </header>
+    if game.office.backup_threshold is some(threshold) {
+      <p>
+        "Your backer pays the season's claims above " <b class="threshold">{dollars(threshold)}</b>
+      </p>
+      <input
+        type="range"
+        aria-label="Where the backer takes over"
+        aria-valuetext={dollars(threshold)}
+        min="0"
+        max={thresholds.size - 1}
+        value={thresholds.count(stop => stop < threshold)}
+        on.input={game.give([:set_backup(thresholds[value])])}
+      />
+    } else {
+      <p class="hint">
+        "For a fee, a backer takes over the season's claims above an amount that you choose."
+      </p>
+    }
+  </section>
+}
+
+view Forecast() {
+  <section aria-label="Forecast">
+    <dl class="figures forecast">
+      <Figure label="Premiums" value={signed_dollars(game.outlook.premiums)}/>
+      <Figure label="Backer's fee" value={dollars(-game.outlook.backup_paid)}/>
+      <Figure
+        label="Your part of an average year's claims"
+        value={dollars(-game.outlook.average_owed())}
+      />
+      <Figure
+        class="total"
+        label="Profit in an average year"
+        value={signed_dollars(game.outlook.average_profit())}
+      />
+    </dl>
+  </section>
+}
+
+view Odds() {
+  live ruinous = game.outlook.ruinous_years()
+  live grade = game.outlook.next_grade()
+
+  if game.outlook.can_afford_backup() {
+    <p class="odds" role="status">
+      <b
+        class={if @ruinous == 0 { "success" } else if @grade == :a { "warning" } else { "danger" }}
+      >
+        "You'd go bankrupt in {@ruinous} of {sample_year_count} sample years."
+      </b>
+      <span class="hint">"Running that risk earns grade {@grade.letter} for next season."</span>
+    </p>
+  } else {
+    <p class="danger" role="alert">
+      "You can't afford the backer's fee of {dollars(game.outlook.backup_quote)}. Have it take over later, or go without."
+    </p>
+  }
+}
