@@ -68,6 +68,7 @@ h2, h3 { font-family: var(--font-heading); letter-spacing: 0 }
 .desk h2 { font-size: 1.25rem }
 .desk > footer { position: sticky; bottom: 0; margin-top: auto; background: var(--card) }
 
+.step { min-height: 42px; font-size: 1.1rem; font-weight: 700 }
 .split-bar { display: flex; height: 10px; overflow: hidden; border-radius: 5px; background: var(--accent) }
 
 .prompt { color: var(--primary); font-weight: 600 }
@@ -75,7 +76,7 @@ h2, h3 { font-family: var(--font-heading); letter-spacing: 0 }
 
 .figures { display: flex; flex-direction: column; gap: 1px }
 .figures > div { display: flex; align-items: baseline; justify-content: space-between; gap: 12px }
-.figures dt { color: var(--muted-foreground); font-size: 0.97rem; font-weight: 400 }
+.figures dt { color: var(--muted-foreground); font-size: inherit; font-weight: 400 }
 .figures dd { margin: 0; font-weight: 600; font-variant-numeric: tabular-nums; text-align: right }
 .figures .total { margin-top: 3px; padding-top: 4px; border-top: 1px solid var(--border) }
 .figures .total dt { color: inherit; font-weight: 600 }

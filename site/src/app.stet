@@ -1,6 +1,8 @@
 // Under the Eye: a game about insuring the roofs of a chain of islands.
 import widgets/tooltips
+import ./game
 import ./views/plan { Plan }
+import ./views/report { Report }
 import ./views/stage { Stage }
 import ./views/top_bar { TopBar }
 
@@ -8,7 +10,9 @@ view Page() {
   <div class="game dark">
     <TopBar/>
     <main><Stage/></main>
-    <aside class="desk"><Plan/></aside>
+    <aside class="desk" tabindex="-1">
+      if game.office.is_selling { <Plan/> } else { <Report/> }
+    </aside>
     <tooltips.Tooltips/>
   </div>
 }

@@ -15,6 +15,7 @@ table wanted_grades(lowest: Grade) -> Str {
 
 pub view HouseCard(door: Door) {
   live house = door.house
+  live can_sell = door.has_branch and game.office.is_selling
   live island = game.world.islands[@house.island].name
 
   <Card
@@ -32,11 +33,11 @@ pub view HouseCard(door: Door) {
       <Figure label="Insurer's grade" value={wanted_grades(door.needs.lowest_grade)}/>
       <Figure class="total" label="Claims in an average year" value={dollars(door.average_claims)}/>
     </dl>
-    if door.has_branch { <Pricing door={door}/> }
+    if @can_sell { <Pricing door={door}/> }
     <ul class="offers" aria-label="Offers">
       for offer in door.offers key offer.insurer { <OfferLine door={door} offer={offer}/> }
     </ul>
-    if door.has_branch { <Shutters door={door}/> }
+    if @can_sell { <Shutters door={door}/> }
     <button class="link back" on.click={selection.choose(:island(@house.island))}>
       <Icon name={icons.arrow_left}/>
       if door.has_branch { "All of {@island}" } else { "To sell here, open on {@island}" }

@@ -43,7 +43,7 @@ view Prospects(index: Size, doors: [Door]) {
   </dl>
   <button
     class="primary"
-    disabled={@price > game.office.cash}
+    disabled={not game.office.is_selling or @price > game.office.cash}
     on.click={game.give([:open_branch(index)])}
   >
     if @price == 0 { "Open your office here" } else { "Open a branch for {dollars(@price)}" }
@@ -71,6 +71,7 @@ view Street(doors: [Door]) {
       <button
         class="small cover"
         aria-label="Cover {@name}"
+        disabled={not game.office.is_selling}
         on.click={game.give(doors.map(door => door.shrewd_order()))}
       >
         "Cover"
@@ -78,7 +79,7 @@ view Street(doors: [Door]) {
       <button
         class="small ghost"
         aria-label="Drop {@name}"
-        disabled={doors.all(door => door.asking_price() is none)}
+        disabled={not game.office.is_selling or doors.all(door => door.asking_price() is none)}
         on.click={game.give(doors.map(door => Order.withdraw(door.house.id)))}
       >
         "Drop"

@@ -4,12 +4,11 @@ import extra/gestures { Motion }
 import extra/zoomable/buttons
 import ../game
 import ../paint/camera { Camera, closest_zoom }
-import ../paint/houses
-import ../paint/pen { Pen, at, fresh_pen, stroke_circle }
-import ../paint/terrain
-import ../paint/tracks
+import ../paint/pen { Pen, at, fresh_pen }
+import ../playback
 import ../rules/point { Point }
 import ../selection { Selection }
+import ./scene { paint_scene }
 
 // A press this near a house, or an island's center, chooses it.
 const house_reach = 21.0
@@ -22,41 +21,7 @@ fn paint_map(pen: Pen) {
   corner = @camera.to_screen(Point {})
   pen.translate(corner.x, corner.y)
   pen.scale(@camera.scale(), @camera.scale())
-  terrain.paint_sea(pen)
-  for island in game.world.islands { terrain.paint_shallows(pen, island) }
-  paint_history(pen)
-  for island in game.world.islands { terrain.paint_land(pen, island) }
-  if selection.chosen_rank is some(rank) { paint_sample_year(pen, game.outlook.years[rank].index) }
-  for door in game.doors { houses.paint_house(pen, door) }
-  for door in game.doors { houses.paint_sales_mark(pen, door) }
-  paint_halo(pen, @hovered, "#ffffff80")
-  paint_halo(pen, selection.chosen, "#ffffff")
-}
-
-// With a place chosen, only the storms that struck it are shown.
-fn paint_history(pen: Pen) {
-  if selection.chosen is none {
-    for storms in game.world.past_century() {
-      for storm in storms { tracks.paint_past_track(pen, storm) }
-    }
-  } else {
-    for storm in selection.past_hurricanes { tracks.paint_past_track(pen, storm, emphasis: 2.6) }
-  }
-}
-
-fn paint_sample_year(pen: Pen, index: Size) {
-  for storm in game.world.sample_years[index] { tracks.paint_swath(pen, storm, 1.0) }
-  for door in game.doors {
-    if not door.is_customer() { continue }
-    risk = game.world.households[door.house.id].risk(door.has_shutters)
-    houses.paint_wreckage(pen, door.house, risk.claims_by_year[index])
-  }
-}
-
-fn paint_halo(pen: Pen, around: Selection?, color: Str) {
-  some(:house(id)) = around else return
-  door = game.doors.get(id) else return
-  stroke_circle(pen, door.house.place, 19.0, color, 2.5)
+  paint_scene(pen, @hovered)
 }
 
 fn thing_under(event: PointerEvent) -> Selection? {
@@ -77,11 +42,18 @@ fn zoom_by(scale: F64) {
   @camera.follow(Motion { x: @camera.width / 2.0, y: @camera.height / 2.0, scale })
 }
 
+// The storms need the whole map.
+task show_all {
+  run while game.outcome is not none
+
+  zoom_by(0.0)
+}
+
 pub view IslandMap() {
   var pointers = gestures.Pointers()
 
   task repaint {
-    restart on @camera, @hovered, game.office, selection.chosen
+    restart on @camera, @hovered, game.office, selection.chosen, playback.position
 
     await next_draw()
     canvas = document.element("canvas#map")

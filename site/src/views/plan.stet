@@ -1,9 +1,10 @@
 // The desk while policies are on sale: the backup cover, and what the season should bring.
 import ../game
+import ../playback
 import ../rules/money { Dollars, dollars, signed_dollars }
 import ../rules/world { sample_year_count }
 import ./bad_years { BadYears }
-import ./parts { Figure }
+import ./parts { Figure, StepButton }
 
 // The amounts that the slider stops at. They spread out, to suit an office of any size.
 const thresholds: List<Dollars> = [
@@ -17,7 +18,16 @@ pub view Plan() {
   <BadYears/>
   <Backup/>
   <Forecast/>
-  <footer><Odds/></footer>
+  <footer>
+    <Odds/>
+    <StepButton
+      class="primary"
+      disabled={game.office.branches.is_empty() or not game.outlook.can_afford_backup()}
+      on.step={playback.start_season()}
+    >
+      "Let the storms come"
+    </StepButton>
+  </footer>
 }
 
 view Backup() {

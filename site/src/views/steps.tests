@@ -1,6 +1,8 @@
 // Steps that the page tests share. They play the first seed, and mostly on Conch Key, whose figures
 // were worked out by hand from its households' budgets, needs and rival quotes.
+import json
 import test_tabs { BrowserTab, css, open_tab }
+import ../rules/office { Office, Order }
 import ../rules/point { Point }
 import ../rules/world { World }
 
@@ -11,6 +13,30 @@ pub fn open_office(island: Str = "Conch Key") -> BrowserTab {
   tab.click(island)
   tab.click("Open your office here")
   tab
+}
+
+pub fn resume(office: Office) -> BrowserTab {
+  tab = open_tab("/")
+  tab.store(:local, "office", json.encode(office))
+  tab
+}
+
+// This office has spent its cash down to $35,120, and covers two houses for $500 each. The first
+// season's storm Conrad brings their claims of $24,384 and then $13,725.
+pub fn overstretched_office(more_orders: [Order] = []) -> Office {
+  world = World(2)
+  var office = Office(2)
+  for island in 0..4 { office.follow(:open_branch(island), world) }
+  for house in [44, 47, 53] { office.follow(:fit_shutters(house), world) }
+  for house in [48, 54] { office.follow(:set_price(house, 500), world) }
+  for order in more_orders { office.follow(order, world) }
+
+  office
+}
+
+pub fn skip_the_storms(tab: BrowserTab) {
+  tab.click("Let the storms come")
+  tab.click("Skip to the end")
 }
 
 // The figure that has this label.

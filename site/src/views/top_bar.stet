@@ -1,6 +1,7 @@
 // The title, and how the office stands.
 import icons { Icon }
 import ../game
+import ../playback
 import ../rules/money { dollars }
 import ../rules/world { first_year, season_count }
 import ./parts { Figure }
@@ -12,7 +13,7 @@ pub view TopBar() {
     <h1><Icon name={icons.tornado}/>"Under the Eye"</h1>
     <dl class="standing">
       <Figure label="Season {@season + 1} of {season_count}" value="{first_year + @season}"/>
-      <Figure label="Cash" value={dollars(game.office.cash)}/>
+      <Figure label="Cash" value={dollars(playback.cash)}/>
       <Figure label="Roofs" value="{game.doors.count(door => door.is_customer())}"/>
       <Figure label="Grade" value={game.office.grade.letter}/>
     </dl>

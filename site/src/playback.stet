@@ -1,0 +1,80 @@
+// Plays a season's storms across the map. The outcome is settled before the first frame, so
+// skipping or reloading changes nothing but what the player sees.
+import ./game
+import ./rules/outcome { Claim, total_of }
+import ./rules/storm { Storm }
+import ./selection
+
+// A storm is shown for this part of its track.
+pub const first_progress = 0.17
+pub const last_progress = 0.85
+
+// How much of its track a storm covers in a second. It lingers near land, where it matters.
+const speed_at_sea = 0.34
+const speed_near_land = 0.09
+const near_land = 210.0
+
+pub data Position { storm: Size, progress: F64 }
+
+// The storm that's crossing the map now.
+pub var position: Position? = none
+
+pub live arrived_storms: List<Storm> = storms_until(@position)
+pub live claims: List<Claim> = claims_until(@position)
+pub live paid = total_of(@claims)
+
+// While the storms are out, the cash has the season's premiums in it and falls with each claim.
+pub live cash = if game.outcome is none {
+  game.office.cash
+} else {
+  game.outlook.funds.cash - @paid.office
+}
+
+fn storms_until(now: Position?) -> List<Storm> {
+  outcome = game.outcome else return []
+  if now is some(here) {
+    outcome.storms[..min(here.storm + 1, outcome.storms.size)]
+  } else {
+    outcome.storms
+  }
+}
+
+fn claims_until(now: Position?) -> List<Claim> {
+  outcome = game.outcome else return []
+  here = now else return outcome.claims
+  outcome.claims.filter(it => (it.loss.storm, it.loss.moment) <= (here.storm, here.progress))
+}
+
+pub fn start_season() {
+  if not game.office.is_selling or not game.outlook.can_afford_backup() { return }
+  selection.choose(none)
+  game.stop_selling()
+  if Window.matches_media("(prefers-reduced-motion: reduce)") { return }
+  @position = Position { storm: 0, progress: first_progress }
+}
+
+pub fn skip() { @position = none }
+
+task play {
+  run while @position is not none
+
+  var last_frame = await Window.next_frame()
+  loop {
+    now = await Window.next_frame()
+
+    // A hidden tab gets no frames, so a long gap counts as a short one.
+    @position = position_after(min(now - last_frame, 250.0) / 1000.0)
+    last_frame = now
+  }
+}
+
+fn position_after(seconds: F64) -> Position? {
+  here = try @position
+  storms = (try game.outcome).storms
+  center = (try storms.get(here.storm)).center_at(here.progress)
+  is_near_land = game.world.islands.any(island => island.center.distance_to(center) < near_land)
+  progress = here.progress + seconds * (if is_near_land { speed_near_land } else { speed_at_sea })
+  if progress < last_progress { return Position { ..here, progress } }
+  if here.storm + 1 == storms.size { return none }
+  Position { storm: here.storm + 1, progress: first_progress }
+}

@@ -1,0 +1,83 @@
+import test_tabs { becomes_true, css, open_tab, wait }
+import ../rules/office { Order }
+import ./steps {
+  color_at, figure, house_pixel, map, open_office, overstretched_office, resume, skip_the_storms,
+}
+
+with test_tabs
+
+test "storms arrive one by one, and the cash falls only as their claims come in" {
+  set_time_limit(120s)
+  tab = open_office()
+  tab.set_frame_rate(4)
+  tab.click("Cover Nutmeg Lane")
+  roof = house_pixel(tab, 48)
+  tab.click("Let the storms come")
+  expect tab.texts(css(".storms b")) == ["Abel", "$0"] and figure(tab, "Cash") == "$219,356"
+
+  expect becomes_true(20s, () => tab.is_visible("Conrad"))
+  expect figure(tab, "All claims") == "$0"
+  expect becomes_true(20s, () => figure(tab, "Cash") == "$205,631")
+  expect color_at(tab, map, roof) != "#f7b733"  // The roof is under the clouds.
+
+  expect becomes_true(20s, () => tab.is_visible("On to 2028"))
+  expect color_at(tab, map, roof) == "#f7b733"
+  expect tab.texts(css(".storms b")) == ["Abel", "$0", "Basil", "$0", "Conrad", "$13,725"]
+  expect tab.texts(css(".result dd")) == ["+$19,356", "$0", "−$13,725", "+$5,631"]
+  tab.click("On to 2028")
+  expect tab.texts(css(".standing dd")) == ["2028", "$205,631", "5", "B"]
+}
+
+test "a reload is no escape from a storm, and nothing can be changed once it's in sight" {
+  tab = resume(overstretched_office())
+  tab.click("Let the storms come")
+  tab.reload()
+  expect tab.texts(css(".split-figures dd")) == ["$36,120", "$0", "$1,989", "$38,109"]
+  tab.click("Conch Key")
+  expect tab.is_disabled("Drop Nutmeg Lane")
+  tab.click("1 Nutmeg Lane")
+  expect not tab.is_visible("Withdraw") and not tab.is_visible("Backup cover")
+}
+
+test "the backer pays what's above the threshold" {
+  tab = resume(overstretched_office([:set_backup(10_000)]))
+  skip_the_storms(tab)
+  expect tab.texts(css(".split-figures dd")) == ["$10,000", "$28,109", "$0", "$38,109"]
+  expect tab.is_visible("Without your backer, that would have been the end.")
+}
+
+test "a season can't start with backup that the office can't afford" {
+  free_policies = List.filled_by(11, i => Order.set_price(43 + i, 0))
+  tab = resume(overstretched_office(free_policies + [:set_backup(0)]))
+  expect tab.has_text(css("[role=alert].danger"), "You can't afford the backer's fee")
+  expect tab.is_disabled("Let the storms come")
+  tab.click("Backup cover")
+  expect tab.is_enabled("Let the storms come")
+}
+
+test "a double click moves the game on by one step" {
+  tab = open_office()
+  skip_the_storms(tab)
+  tab.double_click("On to 2028")
+  expect figure(tab, "Season 2 of 15") == "2028" and tab.is_visible("Let the storms come")
+}
+
+test "someone who asks for less motion goes straight to the report" {
+  tab = open_office()
+  tab.set_reduced_motion(true)
+  tab.click("Let the storms come")
+  expect tab.is_visible("On to 2028")
+}
+
+test "if a second tab closes the season while the first is watching it, both move on" {
+  first = open_office()
+  first.set_frame_rate(4)
+  second = open_tab("/")
+  first.click("Cover Nutmeg Lane")
+  first.click("Let the storms come")
+  second.click("On to 2028")
+  wait(1s)
+  for tab in [first, second] {
+    expect figure(tab, "Cash") == "$205,631" and tab.is_visible("Let the storms come")
+  }
+}
