@@ -47,11 +47,3 @@ pub view SplitFigures(split: Split) {
     <Figure class="total" label="All claims" value={dollars(split.total())}/>
   </dl>
 }
-
-// The button that moves the game on. Each one gives its place to the next, so the second half of a
-// double click is ignored, or it could start a season by accident.
-pub view StepButton(on.step, children: view(), ...button) {
-  <button class="step" on.click={if event.click_count <= 1 { on.step() }} ...>
-    children()
-  </button>
-}

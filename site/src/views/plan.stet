@@ -4,7 +4,7 @@ import ../playback
 import ../rules/money { Dollars, dollars, signed_dollars }
 import ../rules/world { sample_year_count }
 import ./bad_years { BadYears }
-import ./parts { Figure, StepButton }
+import ./parts { Figure }
 
 // The amounts that the slider stops at. They spread out, to suit an office of any size.
 const thresholds: List<Dollars> = [
@@ -20,13 +20,13 @@ pub view Plan() {
   <Forecast/>
   <footer>
     <Odds/>
-    <StepButton
-      class="primary"
+    <button
+      class="step primary"
       disabled={game.office.branches.is_empty() or not game.outlook.can_afford_backup()}
-      on.step={playback.start_season()}
+      on.click={playback.start_season()}
     >
       "Let the storms come"
-    </StepButton>
+    </button>
   </footer>
 }
 

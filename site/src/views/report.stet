@@ -7,7 +7,7 @@ import ../rules/outcome { total_of }
 import ../rules/storm { Storm, category }
 import ../rules/world { first_year, season_count }
 import ../selection
-import ./parts { Figure, SplitFigures, StepButton }
+import ./parts { Figure, SplitFigures }
 
 pub view Report() {
   live year = first_year + game.office.season()
@@ -36,10 +36,10 @@ pub view Report() {
   <footer>
     if playback.position is none {
       <p class="verdict" role="status">{verdict(@result)}</p>
-      <StepButton
-        class="primary"
+      <button
+        class="step primary"
         autofocus
-        on.step={
+        on.click={
           selection.choose(none)
           game.close_books()
         }
@@ -49,9 +49,9 @@ pub view Report() {
         } else {
           "On to {@year + 1}"
         }
-      </StepButton>
+      </button>
     } else {
-      <StepButton autofocus on.step={playback.skip()}>"Skip to the end"</StepButton>
+      <button class="step" autofocus on.click={playback.skip()}>"Skip to the end"</button>
     }
   </footer>
 }
