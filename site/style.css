@@ -68,6 +68,8 @@ h2, h3 { font-family: var(--font-heading); letter-spacing: 0 }
 .desk h2 { font-size: 1.25rem }
 .desk > footer { position: sticky; bottom: 0; margin-top: auto; background: var(--card) }
 
+.desk .ending h2 { margin-top: 10px; color: var(--primary); font-size: 2rem; line-height: 1.05 }
+.chart-canvas { display: block; width: 100%; aspect-ratio: 360 / 176 }
 .step { min-height: 42px; font-size: 1.1rem; font-weight: 700 }
 .split-bar { display: flex; height: 10px; overflow: hidden; border-radius: 5px; background: var(--accent) }
 

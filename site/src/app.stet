@@ -1,6 +1,7 @@
 // Under the Eye: a game about insuring the roofs of a chain of islands.
 import widgets/tooltips
 import ./game
+import ./views/ending { Ending }
 import ./views/plan { Plan }
 import ./views/report { Report }
 import ./views/stage { Stage }
@@ -11,7 +12,13 @@ view Page() {
     <TopBar/>
     <main><Stage/></main>
     <aside class="desk" tabindex="-1">
-      if game.office.is_selling { <Plan/> } else { <Report/> }
+      if game.office.is_selling {
+        <Plan/>
+      } else if game.office.is_finished() {
+        <Ending/>
+      } else {
+        <Report/>
+      }
     </aside>
     <tooltips.Tooltips/>
   </div>

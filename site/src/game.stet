@@ -4,7 +4,7 @@ import ./rules/door { doors_of }
 import ./rules/office { Office, Order }
 import ./rules/outcome { Outcome, close_season }
 import ./rules/outlook { Outlook }
-import ./rules/world { World }
+import ./rules/world { Seed, World }
 
 const first_seed = 2
 
@@ -40,3 +40,5 @@ pub fn close_books() {
   close_season(edit closed, @world)
   @saved.set(closed)
 }
+
+pub fn start_over(new_seed: Seed) { @saved.set(Office(new_seed)) }

@@ -1,10 +1,18 @@
 // What the player is looking at.
 import ./game
 import ./rules/storm { Storm }
+import ./rules/world { Seed }
 
 pub type Selection = island(index: Size) | house(id: Size) | bad_year(rank: Size)
 
-pub var chosen: Selection? = none
+// A choice is only good on the chain where it was made, since another tab may start a new game.
+var latest: (Seed, Selection)? = none
+
+pub live chosen: Selection? = if @latest is some((seed, selection)) and seed == game.office.seed {
+  selection
+} else {
+  none
+}
 
 pub live chosen_rank: Size? = if @chosen is some(:bad_year(rank)) { rank } else { none }
 
@@ -14,4 +22,4 @@ pub live past_hurricanes: List<Storm> = match @chosen {
   else => []
 }
 
-pub fn choose(selection: Selection?) { @chosen = selection }
+pub fn choose(selection: Selection?) { @latest = selection.map(it => (game.office.seed, it)) }

@@ -1,22 +1,19 @@
 // The chart of the worst sample years, in which each bar is divided by who would pay.
 import browser
 import ../rules/outlook { Outlook }
-import ./chart { Plot, paint_label }
+import ./chart { Plot, frame, paint_label }
 import ./colors
 import ./pen { Pen, at, fill_box, fill_circle }
 
-pub const width = 360.0
-pub const height = 176.0
 pub const bar_count = 25
 
-const frame = Plot { left: 46.0, top: 8.0, right: 358.0, bottom: 158.0 }
 const bar_pitch = (frame.right - frame.left) / F64(bar_count)
 
 pub fn rank_at(x: F64) -> Size {
   ((x - frame.left) / bar_pitch).floor().to_int_clamped(0, bar_count - 1)
 }
 
-pub fn paint(pen: Pen, outlook: Outlook, chosen_rank: Size?) {
+pub fn paint_bad_years(pen: Pen, outlook: Outlook, chosen_rank: Size?) {
   plot = frame.holding(max(max(outlook.years[0].claimed, outlook.scattered[0]), outlook.funds.cash))
   plot.paint_grid(pen)
   for rank in 0..bar_count { paint_bar(pen, plot, outlook, rank, rank == chosen_rank) }

@@ -1,9 +1,20 @@
 // The axes that the charts share.
 import browser
 import ../rules/money { Dollars, short_dollars }
-import ./pen { Pen, at, stroke_line }
+import ./pen { Pen, at, fresh_pen, stroke_line }
+
+pub const chart_width = 360.0
+const chart_height = 176.0
+pub const frame = Plot { left: 46.0, top: 8.0, right: 358.0, bottom: 158.0 }
 
 const label_color = "#9db2c2"
+
+// A chart stretches to fit its panel, so it's painted at twice its own size.
+pub fn chart_pen(canvas: HTMLCanvasElement) -> Pen? {
+  pen = try fresh_pen(canvas, 2.0 * chart_width, 2.0 * chart_height)
+  pen.scale(2, 2)
+  pen
+}
 
 // The box that a chart's marks go in. Its top stands for `step * steps` dollars.
 pub data Plot { left: F64, top: F64, right: F64, bottom: F64, step: Dollars = 1, steps: Size = 1 }
@@ -26,8 +37,6 @@ pub fn Plot.holding(self, amount: Dollars) -> Plot {
 pub fn Plot.y_of(self, amount: Int) -> F64 {
   @bottom - (@bottom - @top) * F64(amount) / F64(@step * @steps)
 }
-
-pub fn Plot.x_of(self, fraction: F64) -> F64 { @left + (@right - @left) * fraction }
 
 pub fn Plot.paint_level(self, pen: Pen, amount: Int, color: Str) {
   stroke_line(pen, [at(@left, @y_of(amount)), at(@right, @y_of(amount))], color, 1.0)

@@ -1,5 +1,5 @@
 .chart { position: relative }
-.chart canvas { display: block; width: 100%; aspect-ratio: 360 / 176; cursor: pointer }
+.chart canvas { cursor: pointer }
 .chart p { position: absolute; inset: 0; display: grid; place-items: center; padding: 0 15% 13% 25%; text-align: center }
 
 .tiles { display: grid; grid-template-columns: repeat(3, 1fr); gap: 6px }

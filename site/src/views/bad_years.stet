@@ -1,26 +1,21 @@
 // The chart of bad years, and the card that tells of one of them.
 import browser
 import ../game
-import ../paint/bad_years { bar_count, height, paint, rank_at, width }
+import ../paint/bad_years { bar_count, paint_bad_years, rank_at }
+import ../paint/chart { chart_pen, chart_width }
 import ../paint/colors
-import ../paint/pen { fresh_pen }
 import ../rules/money { dollars, short_dollars }
 import ../rules/world { sample_year_count, sample_year_name }
 import ../selection
 import ./parts { Card, Figure, Key, SplitFigures }
-
-// The canvas stretches to fit its panel, so it's painted larger than its own units.
-const oversampling = 2.0
 
 pub view BadYears() {
   task repaint {
     restart on game.office, selection.chosen_rank
 
     await next_draw()
-    canvas = document.element("canvas#bad-years")
-    pen = fresh_pen(canvas, width * oversampling, height * oversampling) else return
-    pen.scale(oversampling, oversampling)
-    paint(pen, game.outlook, selection.chosen_rank)
+    pen = chart_pen(document.element("canvas#bad-years")) else return
+    paint_bad_years(pen, game.outlook, selection.chosen_rank)
   }
 
   <section aria-label="Bad years">
@@ -33,9 +28,10 @@ pub view BadYears() {
     <div class="chart">
       <canvas
         id="bad-years"
+        class="chart-canvas"
         role="img"
         aria-label="A chart of sample years. The worst brings {dollars(game.outlook.years[0].claimed)} of claims."
-        on.pointerup={selection.choose(:bad_year(rank_at(event.x * width / event.width)))}
+        on.pointerup={selection.choose(:bad_year(rank_at(event.x * chart_width / event.width)))}
       ></canvas>
       if game.outlook.policies == 0 {
         <p class="hint">"Cover a roof, and see here what a bad year would cost you."</p>

@@ -5,16 +5,16 @@ import ./steps { color_at, house_pixel, map, open_office, press_at }
 
 with test_tabs
 
-const chart = "#bad-years"
+const bars = "#bad-years"
 
 // The pixel of a bar that stands for an amount, while the chart's top is $400,000.
 fn bar_pixel(tab: BrowserTab, rank: Int, thousands: Int) -> Point {
   unscaled = Point { x: 52.2 + 12.48 * F64(rank), y: 158.0 - 150.0 * F64(thousands) / 400.0 }
-  unscaled * (tab.bounding_box(css(chart)).width / 360.0)
+  unscaled * (tab.bounding_box(css(bars)).width / 360.0)
 }
 
 pub fn bar_color(tab: BrowserTab, rank: Int, thousands: Int) -> Text {
-  color_at(tab, chart, bar_pixel(tab, rank, thousands))
+  color_at(tab, bars, bar_pixel(tab, rank, thousands))
 }
 
 test "the chart's bars are as tall as their claims, and red above the office's funds" {
@@ -35,7 +35,7 @@ test "a press on a bar tells of its year, and marks its claims on the map" {
   tab.click("Cover Nutmeg Lane")
   yards = [48, 45].map(id => house_pixel(tab, id, y: -14.5))
   before = yards.map(yard => color_at(tab, map, yard))
-  press_at(tab, chart, bar_pixel(tab, 3, 50))
+  press_at(tab, bars, bar_pixel(tab, 3, 50))
   expect tab.texts(css(".map-card h2")) == ["1983 again"]
   expect tab.texts(css(".map-card dd")) == ["$219,356", "$0", "$87,212", "$306,568"]
   expect color_at(tab, map, yards[0]) != before[0] and color_at(tab, map, yards[1]) == before[1]

@@ -53,12 +53,14 @@ fn paint_weather(pen: Pen) {
 
 // With a place chosen, only the storms that struck it are shown.
 fn paint_history(pen: Pen) {
-  if selection.chosen is none {
-    for storms in game.world.past_century() {
-      for storm in storms { tracks.paint_past_track(pen, storm) }
+  if selection.chosen is not none {
+    tracks.paint_past_tracks(pen, selection.past_hurricanes, is_bold: true)
+  } else if game.office.is_finished() {
+    for season in game.world.seasons[..game.office.season() + 1] {
+      tracks.paint_past_tracks(pen, season.storms, is_bold: true)
     }
   } else {
-    for storm in selection.past_hurricanes { tracks.paint_past_track(pen, storm, emphasis: 2.6) }
+    for storms in game.world.past_century() { tracks.paint_past_tracks(pen, storms) }
   }
 }
 

@@ -4,9 +4,11 @@ import ../game
 import ../playback
 import ../rules/money { dollars }
 import ../rules/world { first_year, season_count }
+import ./new_game { NewGameDialog }
 import ./parts { Figure }
 
 pub view TopBar() {
+  var is_starting_over = false
   live season = game.office.season()
 
   <header class="top-bar">
@@ -17,5 +19,9 @@ pub view TopBar() {
       <Figure label="Roofs" value="{game.doors.count(door => door.is_customer())}"/>
       <Figure label="Grade" value={game.office.grade.letter}/>
     </dl>
+    <div class="tools">
+      <button class="ghost" on.click={@is_starting_over = true}>"New game"</button>
+    </div>
   </header>
+  if @is_starting_over { <NewGameDialog on.close={@is_starting_over = false}/> }
 }

@@ -1,0 +1,63 @@
+import test_tabs { css, open_tab }
+import ../rules/outcome { play_shrewdly }
+import ../rules/point { Point }
+import ./steps { color_at, figure, open_office, overstretched_office, resume, skip_the_storms }
+
+with test_tabs
+
+test "bankruptcy ends the game, and a second try meets the same storms with other customers" {
+  tab = resume(overstretched_office())
+  skip_the_storms(tab)
+  storms = tab.texts(css(".storms small:nth-child(3)"))
+  expect storms == ["Category 1, 78 mph", "Category 5, 158 mph", "Category 4, 133 mph"]
+  tab.click("Close the books")
+  expect tab.is_visible("Blown away") and tab.is_visible("Your office went bankrupt in 2027.")
+  expect tab.texts(css(".split-figures dd")) == ["$36,120", "$0", "$1,989", "$38,109"]
+
+  tab.click("Face the same storms again")
+  expect tab.texts(css(".standing dd")) == ["2027", "$200,000", "0", "B"]
+  tab.click("Marigold")
+  tab.click("Open your office here")
+  skip_the_storms(tab)
+  expect tab.texts(css(".storms small:nth-child(3)")) == storms
+}
+
+test "the last season ends in retirement, with a chart of the cash" {
+  tab = resume(play_shrewdly(2, 2, 50, seasons: 14))
+  skip_the_storms(tab)
+  expect figure(tab, "Cash") == "$990,885"
+  tab.click("Close the books")
+  expect figure(tab, "Season 15 of 15") == "2041" and tab.is_visible("A name that people trust")
+  expect tab.is_visible("You saw every claim paid for 15 seasons, and retire with $990,885.")
+
+  // The chart's top, at 8, is $1M. So the last bar reaches to 9.4, and the first is far shorter.
+  scale = tab.bounding_box(css("#fortunes")).width / 360.0
+  pixels = [Point { x: 347.0, y: 12.0 }, Point { x: 347.0, y: 5.0 }, Point { x: 56.0, y: 110.0 }]
+  expect pixels.map(pixel => color_at(tab, "#fortunes", pixel * scale))
+    == ["#f7b733", "#000000", "#000000"]
+}
+
+test "a new game needs a chain's number, and can be called off" {
+  tab = open_office()
+  tab.click("Cover Nutmeg Lane")
+  tab.click("New game")
+  tab.type(css("dialog input"), "0")
+  expect tab.is_disabled("Start")
+  tab.click("Keep playing")
+  expect figure(tab, "Roofs") == "5"
+}
+
+test "a new game in the middle of a storm starts clean, in another tab too" {
+  tab = open_office()
+  tab.set_frame_rate(4)
+  other = open_tab("/")
+  other.click("Belle Rive")
+  tab.click("Let the storms come")
+  tab.click("New game")
+  tab.type(css("dialog input"), "1")
+  tab.click("Start")
+  for either in [tab, other] {
+    expect either.is_visible("Choose an island for your first office.")
+    expect either.is_disabled("Let the storms come")
+  }
+}
