@@ -6,6 +6,7 @@ import ../rules/office { starting_cash }
 import ../rules/world { season_count }
 import ../selection
 import ./bad_years { BadYearCard }
+import ./briefing { Briefing }
 import ./house_card { HouseCard }
 import ./island_card { IslandCard }
 import ./map { IslandMap }
@@ -19,7 +20,8 @@ pub view Stage() {
       some(:island(index)) => <IslandCard index={index}/>
       some(:house(id)) => <HouseCard key={id} door={game.doors[id]}/>
       some(:bad_year(rank)) => <BadYearCard rank={rank}/>
-      none => if game.office.branches.is_empty() { <Welcome/> }
+      none if game.office.branches.is_empty() => <Welcome/>
+      none => if game.office.is_selling { <Briefing/> }
     }
   </div>
 }
