@@ -8,7 +8,7 @@
 }
 
 /* The game is always dark, like its sea. */
-.game {
+:root:has(.game) {
   --background: #0a1722;
   --card: #0e1f2d;
   --popover: #0e1f2d;
@@ -19,7 +19,10 @@
   --primary: #f7b733;
   --primary-hover: #ffca5c;
   --primary-foreground: #201500;
+  --selected: #1c3447;
+}
 
+.game {
   display: grid;
   grid-template: "top top" auto "stage desk" minmax(0, 1fr) / minmax(0, 1fr) clamp(370px, 30vw, 480px);
   height: 100dvh;
@@ -30,6 +33,7 @@ h1, h2, h3, p, dl { margin: 0 }
 h2, h3 { font-family: var(--font-heading); letter-spacing: 0 }
 
 .game > main { grid-area: stage; min-width: 0 }
+.game [role=tabpanel] { height: 100%; margin: 0; padding: 0 }
 .stage { position: relative; display: grid; grid-template-rows: minmax(0, 1fr) auto; height: 100%; outline: none }
 
 /* The islands leave the northwest of the map empty, so cards go there. */
@@ -72,6 +76,22 @@ h2, h3 { font-family: var(--font-heading); letter-spacing: 0 }
 .chart-canvas { display: block; width: 100%; aspect-ratio: 360 / 176 }
 .step { min-height: 42px; font-size: 1.1rem; font-weight: 700 }
 .split-bar { display: flex; height: 10px; overflow: hidden; border-radius: 5px; background: var(--accent) }
+
+.sheet-of-figures { display: grid; grid-template-columns: minmax(0, 1fr); grid-auto-rows: max-content; gap: 12px; height: 100%; overflow-y: auto; padding: 16px }
+.bulk-actions {
+  position: sticky;
+  bottom: 0;
+  z-index: 3;
+  justify-self: center;
+  padding: 10px;
+  border: 1px solid var(--border);
+  border-radius: 12px;
+  background: var(--card);
+  box-shadow: 0 6px 24px #000a;
+}
+.desk .claims-table { max-height: 22rem }
+.desk .claims-table table { min-width: 0 !important }
+.desk .claims-table :is(td, th) { height: auto; padding: 3px 4px; font-size: 0.78rem }
 
 .prompt { color: var(--primary); font-weight: 600 }
 .hint { color: var(--muted-foreground); font-size: 0.88rem; line-height: 1.35 }

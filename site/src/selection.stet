@@ -5,6 +5,14 @@ import ./rules/world { Seed }
 
 pub type Selection = island(index: Size) | house(id: Size) | bad_year(rank: Size)
 
+pub table Screen | title: Str {
+  map            | "Map"
+  households     | "Households"
+  ledger         | "Ledger"
+}
+
+pub var screen = Screen.map
+
 // A choice is only good on the chain where it was made, since another tab may start a new game.
 var latest: (Seed, Selection)? = none
 
@@ -22,4 +30,9 @@ pub live past_hurricanes: List<Storm> = match @chosen {
   else => []
 }
 
-pub fn choose(selection: Selection?) { @latest = selection.map(it => (game.office.seed, it)) }
+pub fn choose(selection: Selection?) {
+  @latest = selection.map(it => (game.office.seed, it))
+  @screen = :map
+}
+
+pub fn show(wanted: Screen) { @screen = wanted }

@@ -7,6 +7,7 @@ import ../rules/outcome { total_of }
 import ../rules/storm { Storm, category }
 import ../rules/world { first_year, season_count }
 import ../selection
+import ./claims_table { ClaimsTable }
 import ./parts { Figure, SplitFigures }
 
 pub view Report() {
@@ -33,6 +34,9 @@ pub view Report() {
       <Figure class="total" label="Change in cash" value={signed_dollars(@result)}/>
     </dl>
   </section>
+  if not playback.claims.is_empty() {
+    <section aria-label="Each claim"><ClaimsTable claims={playback.claims}/></section>
+  }
   <footer>
     if playback.position is none {
       <p class="verdict" role="status">{verdict(@result)}</p>

@@ -1,9 +1,11 @@
 // The title, and how the office stands.
 import icons { Icon }
+import widgets/tabs
 import ../game
 import ../playback
 import ../rules/money { dollars }
 import ../rules/world { first_year, season_count }
+import ../selection { Screen }
 import ./new_game { NewGameDialog }
 import ./parts { Figure }
 
@@ -13,6 +15,15 @@ pub view TopBar() {
 
   <header class="top-bar">
     <h1><Icon name={icons.tornado}/>"Under the Eye"</h1>
+    <tabs.Tabs
+      id="screens"
+      aria-label="Screens"
+      items={Screen.all}
+      selected={selection.screen}
+      on.select={selection.show(value)}
+    >
+      view label(screen) { {screen.title} }
+    </tabs.Tabs>
     <dl class="standing">
       <Figure label="Season {@season + 1} of {season_count}" value="{first_year + @season}"/>
       <Figure label="Cash" value={dollars(playback.cash)}/>

@@ -1,0 +1,47 @@
+import test_tabs { css }
+import ./steps { figure, open_office, overstretched_office, resume, skip_the_storms }
+
+with test_tabs
+
+test "households are listed with the best margin first, and each leads to its card" {
+  tab = open_office()
+  tab.click("Households")
+  expect tab.count(css("tbody button.link")) == 16
+  expect tab.texts(css("tbody tr:first-child > *"))[1..]
+    == ["2 Driftwood Walk", "Conch Key", "Nobody", "–", "$9,410", "$13,160", "+$3,750"]
+  tab.click("2 Driftwood Walk")
+  expect tab.is_visible("Ask top price, $13,160")
+}
+
+test "several households can be covered, shuttered or dropped at once" {
+  tab = open_office()
+  tab.click("Households")
+  for (action, roofs) in [
+    ("Cover at top prices", "2"),
+    ("Fit shutters, $8,920", "2"),
+    ("Withdraw offers", "0"),
+  ] {
+    tab.click("Select 2 Driftwood Walk")
+    tab.click("Select 1 Nutmeg Lane")
+    tab.click(action)
+    expect figure(tab, "Roofs") == roofs
+  }
+
+  expect figure(tab, "Cash") == "$191,080"
+}
+
+test "each claim's division is listed, and the ledger keeps the season's totals" {
+  tab = resume(overstretched_office())
+  tab.click("Ledger")
+  expect tab.is_visible("Each season that you finish will be written here.")
+  skip_the_storms(tab)
+  expect tab.texts(css(".claims-table tbody :is(td, th)")).filter(it => not it.is_empty()) == [
+    "1 Skiff Street", "$24,384", "$0", "$0",
+    "1 Nutmeg Lane", "$11,736", "$0", "$1,989",
+  ]
+
+  tab.click("Close the books")
+  tab.click("Ledger")
+  expect tab.texts(css("tbody :is(td, th)"))
+    == ["2027", "2", "$1,000", "$0", "$164,880", "$36,120", "$0", "$1,989", "$0"]
+}
