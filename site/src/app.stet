@@ -1,9 +1,11 @@
 // Under the Eye: a game about insuring the roofs of a chain of islands.
+import widgets/shortcuts
 import widgets/tabs
 import widgets/tooltips
 import ./game
 import ./selection
 import ./views/ending { Ending }
+import ./views/help { Help }
 import ./views/households { Households }
 import ./views/ledger { Ledger }
 import ./views/plan { Plan }
@@ -11,9 +13,31 @@ import ./views/report { Report }
 import ./views/stage { Stage }
 import ./views/top_bar { TopBar }
 
+type Command = undo | close_card | help
+
+const commands: List<shortcuts.Command<Command>> = [
+  shortcuts.Command { id: :undo, label: "Undo", keys: "mod+z" },
+  shortcuts.Command { id: :close_card, label: "Close a card", keys: "escape" },
+  shortcuts.Command { id: :help, label: "Show this help", keys: "?" },
+]
+
 view Page() {
-  <div class="game dark">
-    <TopBar/>
+  var listener = shortcuts.Listener()
+  var shows_help = false
+
+  fn run(command: Command) {
+    match command {
+      :undo => game.take_back()
+      :close_card => if selection.screen == :map { selection.choose(none) }
+      :help => @shows_help = true
+    }
+  }
+
+  <div
+    class="game dark"
+    on.keydown={if @listener.press(event, commands) is some(command) { run(command) }}
+  >
+    <TopBar on.help={run(:help)}/>
     <main>
       <tabs.Panel id="screens">
         match selection.screen {
@@ -32,6 +56,9 @@ view Page() {
         <Report/>
       }
     </aside>
+    if @shows_help {
+      <Help on.close={@shows_help = false}><shortcuts.Sheet commands={commands}/></Help>
+    }
     <tooltips.Tooltips/>
   </div>
 }

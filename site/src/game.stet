@@ -1,5 +1,6 @@
 // The game in progress. Only the office is stored, and the rest follows from it.
 import storage
+import extra/undo
 import ./rules/door { doors_of }
 import ./rules/office { Office, Order }
 import ./rules/outcome { Outcome, close_season }
@@ -8,7 +9,14 @@ import ./rules/world { Seed, World }
 
 const first_seed = 2
 
-live saved = storage.slot("office", Office(first_seed))
+pub type Slider = price(house: Size) | backup
+
+var history = undo.History<Office>.new()
+var last_slider: Slider? = none
+
+pub live can_undo = @office.is_selling and @history.can_undo()
+
+live saved = storage.slot("office", Office(first_seed), on.outside_change: forget_history())
 
 pub live office = @saved.value
 
@@ -26,19 +34,54 @@ pub live outcome: Outcome? = if @office.is_selling or @office.is_finished() {
   Outcome(@world, @office.season(), @doors, @outlook.funds)
 }
 
-// Gives the office some orders, of which it skips any that it has to refuse.
-pub fn give(orders: [Order]) {
+// A tab that has slept may have missed another's moves. It catches up in place of making its own,
+// which would turn the game back.
+fn is_out_of_date() -> Bool {
+  shown = copy @office
+  @saved.read_again()
+  @office != shown
+}
+
+// Gives the office some orders, of which it skips any that it has to refuse. A run of orders from
+// one `slider` is undone as a single step.
+pub fn give(orders: [Order], slider: Slider? = none) {
+  if is_out_of_date() { return }
   var changed = copy @office
   for order in orders { changed.follow(order, @world) }
+  if changed == @office { return }
+  if slider is none or slider != @last_slider { @history.record(@office) }
+  @last_slider = slider
   @saved.set(changed)
 }
 
-pub fn stop_selling() { @saved.change(it => it.stop_selling()) }
+pub fn take_back() {
+  if is_out_of_date() { return }
+  var earlier = copy @office
+  if not @can_undo or not @history.undo(edit earlier) { return }
+  @last_slider = none
+  @saved.set(earlier)
+}
+
+fn forget_history() {
+  @history.clear()
+  @last_slider = none
+}
+
+// Undo can't go back past this, or the player could sell knowing the storms.
+pub fn stop_selling() {
+  if is_out_of_date() { return }
+  forget_history()
+  @saved.change(it => it.stop_selling())
+}
 
 pub fn close_books() {
+  if is_out_of_date() { return }
   var closed = copy @office
   close_season(edit closed, @world)
   @saved.set(closed)
 }
 
-pub fn start_over(new_seed: Seed) { @saved.set(Office(new_seed)) }
+pub fn start_over(new_seed: Seed) {
+  forget_history()
+  @saved.set(Office(new_seed))
+}

@@ -85,7 +85,7 @@ view Pricing(door: Door) {
       min="0"
       max={door.needs.budget + door.needs.budget / 10}
       value={@asking else 0}
-      on.input={ask(value)}
+      on.input={game.give([:set_price(door.house.id, value)], slider: :price(door.house.id))}
     />
     <button disabled={@asking is none} on.click={ask(none)}>"Withdraw"</button>
     if door.top_price() is some(top) {

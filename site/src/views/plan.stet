@@ -53,7 +53,7 @@ view Backup() {
         min="0"
         max={thresholds.size - 1}
         value={thresholds.count(stop => stop < threshold)}
-        on.input={game.give([:set_backup(thresholds[value])])}
+        on.input={game.give([:set_backup(thresholds[value])], slider: :backup)}
       />
     } else {
       <p class="hint">

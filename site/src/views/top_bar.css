@@ -15,3 +15,4 @@ h1 :global(svg) { color: var(--primary) }
 .standing :global(div) { display: block }
 .standing :global(dt) { color: var(--muted-foreground); font-size: 0.8rem; line-height: 1.2 }
 .standing :global(dd) { margin: 0; font-size: 1.3rem; font-weight: 700; line-height: 1.2; font-variant-numeric: tabular-nums }
+.tools { display: flex; gap: 2px }

@@ -9,7 +9,7 @@ import ../selection { Screen }
 import ./new_game { NewGameDialog }
 import ./parts { Figure }
 
-pub view TopBar() {
+pub view TopBar(on.help) {
   var is_starting_over = false
   live season = game.office.season()
 
@@ -31,6 +31,23 @@ pub view TopBar() {
       <Figure label="Grade" value={game.office.grade.letter}/>
     </dl>
     <div class="tools">
+      <button
+        class="ghost icon"
+        aria-label="Undo"
+        data-tip="Undo"
+        disabled={not game.can_undo}
+        on.click={game.take_back()}
+      >
+        <Icon name={icons.undo_2}/>
+      </button>
+      <button
+        class="ghost icon"
+        aria-label="How to play"
+        data-tip="How to play"
+        on.click={on.help()}
+      >
+        <Icon name={icons.circle_question_mark}/>
+      </button>
       <button class="ghost" on.click={@is_starting_over = true}>"New game"</button>
     </div>
   </header>

@@ -1,0 +1,62 @@
+import json
+import test_tabs { open_tab }
+import ./views/steps { figure, open_office, overstretched_office, resume, skip_the_storms }
+
+with test_tabs
+
+test "undo takes back one decision at a time, and a whole slide as one" {
+  tab = open_office()
+  tab.click("1 Nutmeg Lane")
+  tab.click("Fit shutters, $3,800")
+  for price in ["1000", "2000", "3000"] { tab.type("Slide your price", price) }
+  tab.click("Undo")
+  expect figure(tab, "Roofs") == "0" and figure(tab, "Cash") == "$196,200"
+  tab.press("control+z")
+  expect figure(tab, "Cash") == "$200,000"
+  tab.click("Undo")
+  expect tab.is_disabled("Undo") and tab.is_disabled("Let the storms come")
+}
+
+test "undo never goes back past a storm" {
+  tab = open_office()
+  tab.click("Cover Nutmeg Lane")
+  skip_the_storms(tab)
+  tab.press("control+z")
+  tab.click("On to 2028")
+  tab.press("control+z")
+  expect tab.is_disabled("Undo") and figure(tab, "Cash") == "$205,631"
+}
+
+test "a tab that missed the start of a season can't turn the game back" {
+  var office = overstretched_office()
+  tab = resume(office)
+  tab.click("Conch Key")
+  office.stop_selling()
+  tab.store(:local, "office", json.encode(office), is_heard: false)
+  tab.click("Drop Nutmeg Lane")
+  expect figure(tab, "All claims") == "$38,109"
+}
+
+test "the keys open the help and close a card" {
+  tab = open_office()
+  tab.press("?")
+  tab.click("Back to work")
+  expect tab.is_visible("Cover Nutmeg Lane")
+  tab.press("escape")
+  expect tab.is_visible("Open for business")
+}
+
+test "a save that can't be read gives a new game" {
+  tab = open_tab("/")
+  tab.store(:local, "office", "lost at sea")
+  tab.reload()
+  expect tab.is_visible("Choose an island for your first office.")
+}
+
+test "pressing things at random breaks nothing" {
+  set_time_limit(180s)
+  tab = resume(overstretched_office())
+  tab.set_frame_rate(2)
+  tab.run_random_steps(60)
+  expect tab.title() == "Under the Eye"
+}

@@ -1,0 +1,38 @@
+// The rules, as the player needs them. The children are the list of keys.
+import widgets/dialog
+import ../rules/house { shutter_mph }
+import ../rules/world { sample_year_count, season_count }
+
+pub view Help(on.close, children: view()) {
+  <dialog.Dialog class="help" aria-label="The rules" on.close={on.close()}>
+    <h2 tabindex="-1" autofocus>
+      "Retire rich after {season_count} seasons, with every claim paid"
+    </h2>
+    <div class="topics">
+      <Topic title="Selling">
+        "Each household takes the cheapest offer that it can afford and that meets its needs. A tie goes to your rival. Your offers stand from year to year, but rivals' prices move."
+      </Topic>
+      <Topic title="Storms">
+        "They're fixed before you sell anything. The eye is calm, but the only way into it is through the ring. Strong walls and sheltered streets help, and shutters take {shutter_mph} mph off the wind for good."
+      </Topic>
+      <Topic title="Bad years">
+        "The chart tries your customers against {sample_year_count} years: the century on record, and more from the same climate. It's a guide, and a real season can be worse than all of them."
+      </Topic>
+      <Topic title="Backup">
+        "A backer pays all of a season's claims above the amount that you choose. It charges more for customers who'd be hit together, so it pays to spread out."
+      </Topic>
+      <Topic title="Claims">
+        "You pay your part in the order that claims come in. Your funds are your cash and premiums, less the backer's fee. If they fall short, you're bankrupt, though the backer still pays its part."
+      </Topic>
+      <Topic title="Your grade">
+        "Some households insist on a safe insurer. Risk bankruptcy in at most 1% of the sample years to be grade A next season, or in at most 4% to be grade B."
+      </Topic>
+    </div>
+    children()
+    <footer><button class="primary" on.click={on.close()}>"Back to work"</button></footer>
+  </dialog.Dialog>
+}
+
+view Topic(title: Str, children: view()) {
+  <div><h3>{title}</h3><p>children()</p></div>
+}
