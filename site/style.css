@@ -24,7 +24,7 @@
 
 .game {
   display: grid;
-  grid-template: "top top" auto "stage desk" minmax(0, 1fr) / minmax(0, 1fr) clamp(370px, 30vw, 480px);
+  grid-template: "top top" auto "stage desk" minmax(0, 1fr) / minmax(0, 1fr) clamp(370px, min(30vw, 52vh), 480px);
   height: 100dvh;
   background: var(--background);
 }
@@ -109,3 +109,20 @@ h2, h3 { font-family: var(--font-heading); letter-spacing: 0 }
 .key i { align-self: center; width: 11px; height: 11px; border-radius: 2px; background: currentColor }
 .key.dot i { width: 9px; height: 9px; border-radius: 50% }
 .key.line i { width: 16px; height: 2px }
+
+@media (max-height: 720px) {
+  .desk > section, .desk > footer { gap: 3px; padding-block: 5px }
+}
+
+/* On a narrow screen, the card and the desk go below the map, and the main button stays in reach. */
+@media (max-width: 900px) {
+  .game { display: block; height: auto; min-height: 100dvh; padding-bottom: 8rem }
+  .stage { display: block }
+  .map-card { position: static; width: auto; max-height: none; margin: 4px 10px 10px; box-shadow: none }
+  .welcome h2 { font-size: 1.6rem }
+  .desk { border-left: 0 }
+  .desk > footer { position: fixed; inset: auto 0 0; z-index: 4; padding: 7px 16px }
+  .chart-canvas { max-width: 34rem; margin-inline: auto }
+  .bulk-actions { position: fixed; inset: auto 10px 7.5rem }
+  :root { scroll-padding-bottom: 8rem }
+}

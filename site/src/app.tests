@@ -1,5 +1,5 @@
 import json
-import test_tabs { open_tab }
+import test_tabs { css, open_tab }
 import ./views/steps { figure, open_office, overstretched_office, resume, skip_the_storms }
 
 with test_tabs
@@ -44,6 +44,21 @@ test "the keys open the help and close a card" {
   expect tab.is_visible("Cover Nutmeg Lane")
   tab.press("escape")
   expect tab.is_visible("Open for business")
+}
+
+test "every screen fits a phone, and the storms bring the map into view" {
+  tab = resume(overstretched_office())
+  tab.set_frame_rate(4)
+  tab.resize(390, 800)
+  for screen in ["Households", "Ledger", "Map"] {
+    tab.click(screen)
+    expect not tab.overflows_horizontally(css("html"))
+  }
+
+  tab.click("Backup cover")
+  expect tab.bounding_box(css("#map")).y < 0.0
+  tab.click("Let the storms come")
+  expect tab.bounding_box(css("#map")).y > 0.0
 }
 
 test "a save that can't be read gives a new game" {

@@ -14,3 +14,12 @@ canvas.pointing { cursor: pointer }
 }
 .sign.open { background: var(--primary); color: var(--primary-foreground) }
 .sign:hover, .sign[aria-pressed=true] { box-shadow: 0 0 0 2px white }
+
+/* The signs lie above the clouds, so they fade while a storm goes by. */
+.sign { transition: opacity 0.4s }
+.stormy .sign { opacity: 0.3 }
+
+@media (max-width: 900px) {
+  .map { width: 100%; height: auto; max-height: 70dvh; aspect-ratio: 6 / 5.2 }
+  .sign { translate: -50% -20%; min-height: 0; padding: 0 7px; font-size: 0.72rem }
+}

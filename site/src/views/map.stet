@@ -60,7 +60,7 @@ pub view IslandMap() {
     paint_map(fresh_pen(canvas, @camera.width, @camera.height) else return)
   }
 
-  <div class="map">
+  <div class="map" class.stormy={playback.position is not none}>
     <canvas
       id="map"
       role="img"

@@ -23,7 +23,10 @@ pub view Plan() {
     <button
       class="step primary"
       disabled={game.office.branches.is_empty() or not game.outlook.can_afford_backup()}
-      on.click={playback.start_season()}
+      on.click={
+        playback.start_season()
+        Window.scroll_into_view("top-bar")  // On a phone, the map may be out of sight.
+      }
     >
       "Let the storms come"
     </button>

@@ -16,3 +16,14 @@ h1 :global(svg) { color: var(--primary) }
 .standing :global(dt) { color: var(--muted-foreground); font-size: 0.8rem; line-height: 1.2 }
 .standing :global(dd) { margin: 0; font-size: 1.3rem; font-weight: 700; line-height: 1.2; font-variant-numeric: tabular-nums }
 .tools { display: flex; gap: 2px }
+
+@media (max-width: 1100px) {
+  .top-bar, .standing { column-gap: 14px }
+  h1 { font-size: 1.3rem }
+}
+
+@media (max-width: 900px) {
+  .top-bar { justify-content: space-between; column-gap: 0; padding: 6px 10px 0 }
+  .standing { order: 1; width: 100%; justify-content: space-between }
+  .top-bar :global([role=tablist]) { order: 2; width: 100% }
+}

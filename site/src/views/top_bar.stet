@@ -13,7 +13,7 @@ pub view TopBar(on.help) {
   var is_starting_over = false
   live season = game.office.season()
 
-  <header class="top-bar">
+  <header id="top-bar" class="top-bar">
     <h1><Icon name={icons.tornado}/>"Under the Eye"</h1>
     <tabs.Tabs
       id="screens"
