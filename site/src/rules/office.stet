@@ -115,7 +115,7 @@ pub fn Office.record(edit self, entry: Entry, grade: Grade) {
 
   @cash = @cash + entry.premiums - entry.backup - entry.claims.office
   @building = 0
-  @grade = grade
   @ledger.push(entry)
   @is_selling = not @is_finished()
+  if @is_selling { @grade = grade }
 }

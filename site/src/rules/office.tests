@@ -48,6 +48,7 @@ test "one unpaid dollar is bankruptcy, and an empty safe alone isn't" {
   var office = Office(1)
   office.record(Entry { ..quiet_season, claims: Split { office: 200_700, unpaid } }, :c)
   expect office.is_bankrupt() == (unpaid == 1) and office.is_selling == (unpaid == 0)
+  expect office.grade == (if unpaid == 0 { :c } else { :b })
 }
 
 test "a saved office comes back the same, unless its cash has been tampered with" {

@@ -2,7 +2,7 @@
 import ../game
 import ../playback
 import ../rules/money { Dollars, dollars, signed_dollars }
-import ../rules/world { sample_year_count }
+import ../rules/world { sample_year_count, season_count }
 import ./bad_years { BadYears }
 import ./parts { Figure }
 
@@ -95,7 +95,9 @@ view Odds() {
       >
         "You'd go bankrupt in {@ruinous} of {sample_year_count} sample years."
       </b>
-      <span class="hint">"Running that risk earns grade {@grade.letter} for next season."</span>
+      if game.office.season() + 1 < season_count {
+        <span class="hint">"Running that risk earns grade {@grade.letter} for next season."</span>
+      }
     </p>
   } else {
     <p class="danger" role="alert">
