@@ -19,6 +19,12 @@ pub fn Outcome.new(world: World, season: Size, doors: [Door], funds: Funds) -> O
   // The storms are those that the world began with, whatever has been sold.
   claim identical(result.storms, world.seasons[season].storms)
 
+  // The office never pays more than it has, and leaves nobody unpaid while it has a dollar.
+  claim result.claims.sum(it => it.split.office) <= funds.cash
+  claim if result.claims.sum(it => it.split.unpaid) > 0 {
+    result.claims.sum(it => it.split.office) == funds.cash
+  }
+
   storms = world.seasons[season].storms
   Outcome { storms, claims: settled(losses(storms, doors), funds) }
 }
