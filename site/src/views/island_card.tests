@@ -1,4 +1,5 @@
 import test_tabs { css, open_tab }
+import ../rules/world { World }
 import ./steps { figure, open_office }
 
 with test_tabs
@@ -7,6 +8,11 @@ test "an island's card adds up the roofs that are worth covering" {
   tab = open_tab("/")
   tab.click("Conch Key")
   expect tab.texts(css(".map-card dd")) == ["9 of 16", "$49,773", "$38,659"]
+
+  world = World(2)
+  center = world.islands[3].center
+  count = world.sample_years[..100].sum(year => year.count(it => it.worst_wind(center) >= 74))
+  expect tab.is_visible("{count} hurricanes in the past century")
 }
 
 test "covering a street skips the house that would lose money, and lasts through a reload" {

@@ -1,5 +1,6 @@
-import test_tabs { css, open_tab }
-import ./steps { color_at, house_pixel, map, open_office, press_at }
+import test_tabs { becomes_true, css, open_tab, wait }
+import ../rules/world { World }
+import ./steps { color_at, house_pixel, map, open_office, pixel_of, press_at }
 
 with test_tabs
 
@@ -33,4 +34,42 @@ test "the islands' signs follow the zoom, and Show all brings them back" {
   expect tab.bounding_box("Tamarind").y > before.y + 100.0
   tab.click("Show all")
   expect tab.bounding_box("Tamarind") == before
+}
+
+test "a bargain is marked in green, and a refusal in red" {
+  tab = open_office()
+  tab.resize(2400, 1800)
+  mark = house_pixel(tab, 48, x: 9.0, y: -13.5)
+  tab.click("1 Nutmeg Lane")
+  expect color_at(tab, map, mark) != "#d6ff7a"
+
+  // Shutters bring its average claims down to $2,245, which is under half of its top price.
+  tab.click("Fit shutters, $3,800")
+  expect color_at(tab, map, mark) == "#d6ff7a"
+  tab.type("Slide your price", "6000")
+  expect color_at(tab, map, mark) == "#f2555f"
+}
+
+test "the sea on a storm's track is under its ring, then its clear eye, then its ring again" {
+  set_time_limit(180s)
+  tab = open_office()
+
+  // The spot is near land, where the storm moves slowly, and just off its dotted line.
+  spot = pixel_of(tab, World(2).seasons[0].storms[2].center_at(0.47) + at(0.0, 8.0))
+  tab.set_frame_rate(4)
+  tab.click("Let the storms come")
+  expect becomes_true(20s, () => tab.is_visible("Conrad"))
+
+  tab.set_frame_rate(15)
+  var seen = List<Text>()
+  for _ in 0..60 {
+    wait(67ms)
+    color = tab.color_at(css(map), spot.x, spot.y)
+    is_ring = color.r > 240 and color.g < 200
+    if not is_ring and color.r >= 130 { continue }  // This is cloud.
+    part = if is_ring { "ring" } else { "sea" }
+    if seen.last() != part { seen.push(part) }
+  }
+
+  expect seen == ["sea", "ring", "sea", "ring", "sea"]
 }
