@@ -44,4 +44,8 @@ test "a press on a bar tells of its year, and marks its claims on the map" {
   expect tab.texts(css(".map-card h2")) == ["Sample year 247"]
   tab.click("Map the worst")
   expect tab.texts(css(".map-card h2")) == ["2021 again"] and tab.is_disabled("A worse year")
+  for id in [48, 50, 51, 52, 53] {
+    yard = house_pixel(tab, id, y: -14.5)
+    expect tab.color_at(css(map), yard.x, yard.y).r > 180
+  }
 }

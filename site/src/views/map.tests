@@ -73,3 +73,17 @@ test "the sea on a storm's track is under its ring, then its clear eye, then its
 
   expect seen == ["sea", "ring", "sea", "ring", "sea"]
 }
+
+test "a past storm's track is bolder for an island that it struck, and gone for one that it missed" {
+  world = World(2)
+  strongest = world.past_hurricanes_at(world.islands[3].center).max_by(it => it.peak_wind)
+  storm = strongest else panic("Conch Key has had hurricanes")
+  tab = open_tab("/")
+  tab.resize(2400, 1800)
+  spot = pixel_of(tab, storm.center_at(0.65))
+  usual_red = tab.color_at(css(map), spot.x, spot.y).r
+  tab.click("Conch Key")
+  expect tab.color_at(css(map), spot.x, spot.y).r > usual_red + 20
+  tab.click("Marigold")
+  expect tab.color_at(css(map), spot.x, spot.y).r < usual_red - 20
+}

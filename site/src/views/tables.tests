@@ -1,4 +1,5 @@
 import test_tabs { css }
+import ../rules/outcome { play_shrewdly }
 import ./steps { figure, open_office, overstretched_office, resume, skip_the_storms }
 
 with test_tabs
@@ -44,4 +45,12 @@ test "each claim's division is listed, and the ledger keeps the season's totals"
   tab.click("Ledger")
   expect tab.texts(css("tbody :is(td, th)"))
     == ["2027", "2", "$1,000", "$0", "$164,880", "$36,120", "$0", "$1,989", "$0"]
+}
+
+test "the ledger tells the backer's fee from what the backer paid, and carries the cash forward" {
+  tab = resume(play_shrewdly(2, 2, 50, seasons: 2))
+  tab.click("Ledger")
+  cells = tab.texts(css("tbody :is(td, th)"))
+  expect cells[..9].join(" ") == "2027 12 $62,319 $43,973 $0 $100,000 $101,760 $0 $118,346"
+  expect cells[9..].join(" ") == "2028 14 $79,287 $60,001 $0 $0 $0 $0 $137,632"
 }
