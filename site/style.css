@@ -104,6 +104,7 @@ h2, h3 { font-family: var(--font-heading); letter-spacing: 0 }
 .figures .total dt { color: inherit; font-weight: 600 }
 
 .legend { display: flex; flex-wrap: wrap; gap: 0 13px; color: var(--muted-foreground); font-size: 0.85rem }
+.desk .legend { column-gap: 9px; font-size: 0.8rem }
 .map-legend { justify-content: center; padding: 5px 12px }
 .key { display: inline-flex; align-items: baseline; gap: 5px }
 .key i { align-self: center; width: 11px; height: 11px; border-radius: 2px; background: currentColor }
