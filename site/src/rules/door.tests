@@ -12,6 +12,14 @@ pub fn office_after(orders: [Order]) -> Office {
   office
 }
 
+// The same office, after so many seasons in which no money came or went.
+pub fn office_in_season(season: Int, orders: [Order]) -> Office {
+  var office = office_after(orders)
+  for _ in 0..season { next_season(edit office, :b) }
+
+  office
+}
+
 fn next_season(edit office: Office, grade: Grade) {
   office.record(
     Entry { policies: 0, premiums: 0, backup: 0, building: office.building, claims: Split {} },

@@ -1,6 +1,6 @@
-import ./door { office_after }
+import ./door { office_after, office_in_season }
 import ./office { Order }
-import ./world { Seed, tiny_world }
+import ./world { Seed, stormy_world, tiny_world }
 
 const everyone: List<Order> = [:set_price(0, 3000), :set_price(1, 1000), :set_price(2, 1000)]
 
@@ -39,6 +39,34 @@ test "a backer carries the office through that storm, and the season is closed o
   close_season(edit office, world)
   expect office.ledger.map(entry => entry.claims) == [Split { office: 80_000, backer: 116_000 }]
   expect office.cash == 175_000 + 4000 - 67_125 - 80_000
+}
+
+test "an earlier storm's claims are all paid first, though it strikes later in its track" {
+  claims = outcome_for(stormy_world(), office_in_season(14, everyone)).claims
+
+  // The office has $180,000.
+  expect claims.map(it => (it.loss.storm, it.loss.house, it.split)) == [
+    (0, 0, Split { office: 79_000 }),
+    (0, 1, Split { office: 79_000 }),
+    (1, 1, Split { office: 22_000, unpaid: 1000 }),
+    (1, 0, Split { unpaid: 23_000 }),
+    (2, 2, Split { unpaid: 14_000 }),
+  ]
+}
+
+test "each season brings its own storms, and their claims go in the ledger" {
+  season = each(0..15)
+  world = stormy_world()
+  var office = office_in_season(season, everyone[..1])
+  office.stop_selling()
+  outcome = outcome_for(world, office)
+  expect outcome.storms.map(it => Int(it.peak_wind)) == [80 + 5 * season, 110, 100]
+
+  // A cottage's damage is $10 times the square of the wind above 60 mph.
+  from_ada = 10 * (20 + 5 * season).pow(2) - 2000
+  expect outcome.claims.map(it => Int(it.loss.amount)) == [from_ada, 23_000]
+  close_season(edit office, world)
+  expect office.ledger[season..].map(it => it.claims) == [Split { office: from_ada + 23_000 }]
 }
 
 // Plays a whole game, selling to every household that's worth it. `kept_percent` is the backup's

@@ -9,13 +9,7 @@ import ./money { Dollars }
 // deductible of $2,000. Every season, a storm goes west over island 0 at `wind`. Rivals' prices are
 // down a tenth after the first season.
 pub fn tiny_world(wind: Int = 110) -> World {
-  storm = Storm {
-    name: "Ada",
-    track: [Point { x: 900.0 }, Point { x: -900.0 }],
-    peak_wind: wind,
-    eye_radius: 20,
-  }
-
+  storm = straight_storm("Ada", wind, 900.0, -900.0)
   World {
     islands: ["Near", "Far"].map(name => Island { name, center: Point {}, coast: [] }),
     households: [
@@ -28,6 +22,32 @@ pub fn tiny_world(wind: Int = 110) -> World {
       storms: [storm],
       price_level: if i == 0 { 100 } else { 90 },
     }),
+  }
+}
+
+// The tiny world with three storms a season, and no two seasons alike.
+// - Ada goes east over island 0, late in its track. It blows 80 mph, and 5 more each season.
+// - Basil goes west over island 0 at 110 mph, early in its track.
+// - Cora crosses island 1 at 100 mph, in the middle of its track.
+pub fn stormy_world() -> World {
+  var world = tiny_world()
+  for season in 0..season_count {
+    world.seasons[season].storms = [
+      straight_storm("Ada", 80 + 5 * season, -1500.0, 300.0),
+      straight_storm("Basil", 110, 300.0, -1500.0),
+      straight_storm("Cora", 100, 900.0, -900.0, y: 900.0),
+    ]
+  }
+
+  world
+}
+
+fn straight_storm(name: Str, wind: Int, from_x: F64, to_x: F64, y: F64 = 0.0) -> Storm {
+  Storm {
+    name,
+    track: [Point { x: from_x, y }, Point { x: to_x, y }],
+    peak_wind: wind,
+    eye_radius: 20,
   }
 }
 
