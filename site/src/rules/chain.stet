@@ -22,6 +22,8 @@ pub data Island { name: Text, center: Point, coast: List<Point>, roads: List<Lis
 pub data Chain { islands: List<Island> = [], houses: List<House> = [] }
 
 pub fn Chain.new(edit rng: Rng) -> Chain {
+  claim every id, house in result.houses { house.id == id }
+
   var chain = Chain {}
   for index, name in rng.sample(names.islands, island_count) {
     center = anchorages[index] + Point.toward(rng.float() * tau) * 18.0

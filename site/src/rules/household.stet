@@ -8,6 +8,10 @@ import ./storm { Mph, Storm }
 
 // `markup` is the rival's usual price, as a percentage of the claims that it expects.
 data Rival { insurer: Insurer, grade: Grade, deductible_percent: Size, markup: Size }
+  where insurer != :office
+
+// A rival's offer.
+pub type Quote = Offer where it.insurer != :office
 
 const rivals: List<Rival> = [
   Rival { insurer: :crown, grade: :a, deductible_percent: 2, markup: 240 },
@@ -26,7 +30,7 @@ pub fn Risk.new(take claims_by_year: List<Dollars>) -> Risk {
 pub data Household {
   house: House,
   needs: Needs,
-  usual_quotes: List<Offer>,
+  usual_quotes: List<Quote>,
   bare: Risk,
   shuttered: Risk,
 }
@@ -41,6 +45,9 @@ pub fn Household.quotes(self, price_level: Size) -> List<Offer> {
 }
 
 pub fn move_in(houses: [House], sample_years: [List<Storm>], edit rng: Rng) -> List<Household> {
+  claim result.size == houses.size
+  claim every i, household in result { identical(household.house, houses[i]) }
+
   var households = houses.map(house => unpriced_household(house, sample_years, edit rng))
   chain_claims = households.sum(it => it.bare.average)
   chain_value = houses.sum(house => house.value)
@@ -74,7 +81,7 @@ fn risk_of(house: House, winds: [List<Mph>], has_shutters: Bool, deductible: Dol
   )
 }
 
-fn Rival.quote(self, house: House, expected_claims: Dollars, edit rng: Rng) -> Offer {
+fn Rival.quote(self, house: House, expected_claims: Dollars, edit rng: Rng) -> Quote {
   Offer {
     insurer: @insurer,
     premium: to_tens(expected_claims * @markup * rng.between(85, 115) / 10_000),

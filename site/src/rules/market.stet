@@ -56,11 +56,29 @@ pub spec fn is_right_choice(needs: Needs, offers: [Offer], choice: Offer?) -> Bo
 // Of two offers at the same price, the earlier is taken.
 pub fn Needs.choose(self, offers: [Offer]) -> Offer? {
   claim is_right_choice(self, offers, result)
+  claim if result is some(taken) {
+    any i in 0..offers.size {
+      offers[i] == taken
+        and (every earlier in offers[..i] {
+          not suits(self, earlier) or taken.premium < earlier.premium
+        })
+    }
+  }
 
   offers.filter(offer => @objection_to(offer) is none).min_by(offer => offer.premium)
 }
 
+// Whether the household can afford a price, and it's below that of each rival that suits them.
+pub spec fn undercuts(needs: Needs, rivals: [Offer], price: Int) -> Bool {
+  price <= needs.budget
+    and (every rival in rivals {
+      if suits(needs, rival) { price < rival.premium }
+    })
+}
+
 // The most that one more insurer could charge, and still be chosen over these rivals.
 pub fn Needs.highest_winning_price(self, rivals: [Offer]) -> Int {
+  claim every price: Dollars { (price <= result) == undercuts(self, rivals, price) }
+
   if @choose(rivals) is some(best) { best.premium - 1 } else { @budget }
 }

@@ -25,6 +25,10 @@ pub type World {
   pub readonly sample_years: List<List<Storm>>,
   pub readonly seasons: List<Season>,
 }
+  // Every season's storms are there from the start.
+  claim @seasons.size == season_count
+  // Prices, shutters and claims all name a house by its id, so no two houses may share one.
+  claim every id, household in @households { household.house.id == id }
 
 pub fn World.new(seed: Seed) -> World {
   var rng = random.new(seed)
