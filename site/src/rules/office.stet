@@ -63,6 +63,43 @@ pub fn Office.season(self) -> Size {
 
 pub fn Office.branch_price(self) -> Dollars { @branches.size * branch_price_step }
 
+spec fn can_follow(office: Office, order: Order, world: World) -> Bool {
+  match order {
+    :open_branch(island) => not office.branches.has(island) and office.branch_price() <= office.cash
+    :set_price(id, _) =>
+      world.households.get(id) is some(household) and office.branches.has(household.house.island)
+    :fit_shutters(id) => world.households.get(id) is some(household)
+      and office.branches.has(household.house.island)
+      and not office.shutters.has(id)
+      and household.house.shutter_price() <= office.cash
+    :withdraw(_) | :set_backup(_) => true
+  }
+}
+
+spec fn has_followed(before: Office, after: Office, order: Order, world: World) -> Bool {
+  (cash, building) = (after.cash, after.building)
+  match order {
+    :open_branch(island) => after.branches == before.branches + [island]
+      and cash == before.cash - before.branch_price()
+      and identical(after, Office { ..before, branches: after.branches, cash, building })
+    :set_price(id, premium) => has_repriced(before, after, id, premium)
+    :withdraw(id) => has_repriced(before, after, id, none)
+    :fit_shutters(id) => after.shutters == before.shutters + [id]
+      and world.households.get(id) is some(household)
+      and cash == before.cash - household.house.shutter_price()
+      and identical(after, Office { ..before, shutters: after.shutters, cash, building })
+    :set_backup(threshold) => identical(after, Office { ..before, backup_threshold: threshold })
+  }
+}
+
+spec fn has_repriced(before: Office, after: Office, id: Size, price: Dollars?) -> Bool {
+  after.prices.get(id) == price
+    and (every other: Int {
+      other == id or after.prices.get(other) == before.prices.get(other)
+    })
+    and identical(after, Office { ..before, prices: after.prices })
+}
+
 // Returns false if the order is refused.
 pub fn Office.follow(edit self, order: Order, world: World) -> ignorable Bool {
   claim if not result { identical(self, old self) }
@@ -70,6 +107,10 @@ pub fn Office.follow(edit self, order: Order, world: World) -> ignorable Bool {
   // Once the storms are in sight, it's too late to drop a customer or to find a backer.
   claim if not old @is_selling { not result }
   claim @seed == old @seed and identical(@ledger, old @ledger)
+
+  // Until then, it carries out each order that it can, and changes nothing else.
+  claim result == (old @is_selling and can_follow(old self, order, world))
+  claim if result { has_followed(old self, self, order, world) }
 
   if not @is_selling { return false }
   match order {
