@@ -28,7 +28,28 @@ pub data Outlook {
 }
 
 pub fn Outlook.new(world: World, office: Office, doors: [Door]) -> Outlook {
+  claim result.policies == doors.count(door => door.is_customer())
+  claim result.premiums == doors.sum(door => door.premium())
   claim result.funds.cash == office.cash + result.premiums - result.backup_paid
+
+  // There's a backer just when the player chose one and can pay for it.
+  claim (result.funds.threshold is not none)
+    == (office.backup_threshold is not none
+      and result.backup_quote <= office.cash + result.premiums)
+
+  // It takes over where the player said, for its whole fee. Without one, nothing is paid.
+  claim if result.funds.threshold is some(threshold) {
+    office.backup_threshold == threshold and result.backup_paid == result.backup_quote
+  } else {
+    result.backup_paid == 0
+  }
+
+  claim if office.backup_threshold is some(threshold) {
+    result.backup_quote == backup_price(result.years, threshold)
+  }
+
+  // The page asks this before a season starts, so that nobody counts on a backer that isn't there.
+  claim result.can_afford_backup() == (result.funds.threshold == office.backup_threshold)
 
   customers = doors.filter(door => door.is_customer())
   premiums = customers.sum(door => door.premium())

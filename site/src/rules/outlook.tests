@@ -1,5 +1,6 @@
 import ./door { doors_of, office_after }
-import ./office { Order }
+import ./office { Entry, Order }
+import ./settlement { Split }
 import ./world { tiny_world }
 
 const neighbors: List<Order> = [:set_price(0, 3000), :set_price(1, 2000)]
@@ -31,6 +32,18 @@ test "backup is priced by the backer's average payout and by how much that swing
   expect outlook.backup_paid == 55_000 + 12_125
   expect outlook.funds == Funds { cash: 180_000 - 67_125, threshold: 80_000 }
   expect outlook.ruinous_years() == 0 and outlook.average_owed() == 30_000
+}
+
+test "the last dollar of cash and premiums buys a backer, and with a dollar less nothing is paid" {
+  (cash, fee, funds) = each(
+    (62_125, 67_125, Funds { cash: 0, threshold: 80_000 }),
+    (62_124, 0, Funds { cash: 67_124 }),
+  )
+  var office = office_after(neighbors + [:set_backup(80_000)])
+  claims = Split { office: office.cash - cash }
+  office.record(Entry { policies: 0, premiums: 0, backup: 0, building: 25_000, claims }, :b)
+  outlook = Outlook(tiny_world(), office, doors_of(tiny_world(), office))
+  expect outlook.backup_quote == 67_125 and outlook.backup_paid == fee and outlook.funds == funds
 }
 
 test "an office with no customers risks nothing and pays nothing" {
