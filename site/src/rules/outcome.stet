@@ -3,7 +3,7 @@ import ./door { Door, doors_of }
 import ./money { Dollars }
 import ./office { Entry, Office }
 import ./outlook { Outlook }
-import ./settlement { Funds, Split, add_up }
+import ./settlement { Funds, Split, add_up, are_paid_from, nobody_jumps_the_queue }
 import ./storm { Mph, Storm }
 import ./world { World }
 
@@ -25,8 +25,25 @@ pub fn Outcome.new(world: World, season: Size, doors: [Door], funds: Funds) -> O
     result.claims.sum(it => it.split.office) == funds.cash
   }
 
+  // The backer pays exactly what's above the threshold, even in a bankruptcy.
+  claim if funds.threshold is some(threshold) {
+    result.claims.sum(it => it.split.backer)
+      == max(result.claims.sum(it => it.loss.amount) - threshold, 0)
+  } else {
+    result.claims.sum(it => it.split.backer) == 0
+  }
+
+  // All of that holds after each claim too, which decides how every one of them is divided.
+  claim are_paid_in_turn(result.claims, funds)
+
   storms = world.seasons[season].storms
   Outcome { storms, claims: settled(losses(storms, doors), funds) }
+}
+
+spec fn are_paid_in_turn(claims: [Claim], funds: Funds) -> Bool {
+  splits = claims.map(it => it.split)
+  (every count in 0..=splits.size { are_paid_from(splits[..count], funds) })
+    and nobody_jumps_the_queue(splits)
 }
 
 // The customers' losses, in the order that they happen.
@@ -50,6 +67,8 @@ fn losses(storms: [Storm], doors: [Door]) -> List<Loss> {
 
 fn settled(all_losses: [Loss], funds: Funds) -> List<Claim> {
   claim result.size == all_losses.size
+  claim identical(result.map(it => it.loss), all_losses)
+  claim are_paid_in_turn(result, funds)
 
   splits = funds.settle(all_losses.map(loss => loss.amount))
   List.filled_by(all_losses.size, i => Claim { loss: all_losses[i], split: splits[i] })

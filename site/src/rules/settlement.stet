@@ -39,6 +39,28 @@ fn Funds.divide_next(self, earlier: Dollars, amount: Dollars) -> Split {
   }
 }
 
+// Of these claims' total, the backer pays exactly what's above the threshold. The office pays the
+// rest as far as its cash goes.
+pub spec fn are_paid_from(splits: [Split], funds: Funds) -> Bool {
+  office = splits.sum(split => split.office)
+  backer = splits.sum(split => split.backer)
+  unpaid = splits.sum(split => split.unpaid)
+  above = if funds.threshold is some(threshold) {
+    max(office + backer + unpaid - threshold, 0)
+  } else {
+    0
+  }
+
+  backer == above and office == min(office + unpaid, funds.cash)
+}
+
+// The office pays nothing on a claim while an earlier one is short.
+pub spec fn nobody_jumps_the_queue(splits: [Split]) -> Bool {
+  every later in 0..splits.size {
+    every earlier in 0..later { splits[earlier].unpaid == 0 or splits[later].office == 0 }
+  }
+}
+
 // Divides each of a season's claims, in the order that they came in.
 pub fn Funds.settle(self, amounts: [Dollars]) -> List<Split> {
   claim result.size == amounts.size
@@ -50,6 +72,10 @@ pub fn Funds.settle(self, amounts: [Dollars]) -> List<Split> {
   } else {
     result.sum(split => split.backer) == 0
   }
+
+  // First come, first served: the first few are paid just as if no more were coming.
+  claim every count in 0..=result.size { are_paid_from(result[..count], self) }
+  claim nobody_jumps_the_queue(result)
 
   var splits = List<Split>()
   var earlier: Dollars = 0
