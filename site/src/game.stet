@@ -3,7 +3,7 @@ import storage
 import extra/undo
 import ./rules/door { doors_of }
 import ./rules/office { Office, Order }
-import ./rules/outcome { Outcome, close_season }
+import ./rules/outcome { close_season, outcome_of }
 import ./rules/outlook { Outlook }
 import ./rules/world { Seed, World }
 
@@ -26,13 +26,7 @@ pub live world = World(@seed)
 
 pub live doors = doors_of(@world, @office)
 pub live outlook = Outlook(@world, @office, @doors)
-
-// The season's storms and claims, from when selling stops until the books are closed.
-pub live outcome: Outcome? = if @office.is_selling or @office.is_finished() {
-  none
-} else {
-  Outcome(@world, @office.season(), @doors, @outlook.funds)
-}
+pub live outcome = outcome_of(@world, @office)
 
 // A tab that has slept may have missed another's moves. It catches up in place of making its own,
 // which would turn the game back.

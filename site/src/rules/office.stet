@@ -153,6 +153,12 @@ pub fn Office.record(edit self, entry: Entry, grade: Grade) {
   require entry.building == @building
   require entry.backup + entry.claims.office <= @cash + entry.premiums
   claim @ledger == old @ledger + [entry] and @seed == old @seed
+  claim @is_bankrupt() == (old @is_bankrupt() or entry.claims.unpaid > 0)
+  claim @is_selling == (@ledger.size < season_count and @ledger.all(it => it.claims.unpaid == 0))
+
+  // The player's decisions stand from season to season.
+  claim identical(@prices, old @prices) and @backup_threshold == old @backup_threshold
+  claim @branches == old @branches and @shutters == old @shutters
 
   @cash = @cash + entry.premiums - entry.backup - entry.claims.office
   @building = 0

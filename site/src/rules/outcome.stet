@@ -15,7 +15,7 @@ pub type Claim { pub readonly loss: Loss, pub readonly split: Split }
 
 pub type Outcome { pub readonly storms: List<Storm>, pub readonly claims: List<Claim> }
 
-pub fn Outcome.new(world: World, season: Size, doors: [Door], funds: Funds) -> Outcome {
+fn Outcome.new(world: World, season: Size, doors: [Door], funds: Funds) -> Outcome {
   // The storms are those that the world began with, whatever has been sold.
   claim identical(result.storms, world.seasons[season].storms)
 
@@ -74,20 +74,74 @@ fn settled(all_losses: [Loss], funds: Funds) -> List<Claim> {
   List.filled_by(all_losses.size, i => Claim { loss: all_losses[i], split: splits[i] })
 }
 
-pub fn total_of(claims: [Claim]) -> Split { add_up(claims.map(it => it.split)) }
+pub fn total_of(claims: [Claim]) -> Split {
+  claim result.office == claims.sum(it => it.split.office)
+  claim result.backer == claims.sum(it => it.split.backer)
+  claim result.unpaid == claims.sum(it => it.split.unpaid)
+  claim (result.unpaid > 0) == claims.any(it => it.split.unpaid > 0)
+
+  add_up(claims.map(it => it.split))
+}
+
+// The season's storms and claims, from when selling stops until the books are closed. The report
+// and the ledger both come from here, and no other file can make an Outcome.
+pub fn outcome_of(world: World, office: Office) -> Outcome? {
+  claim (result is none) == (office.is_selling or office.is_finished())
+
+  // It's of the first season that the ledger lacks, with this office's customers and funds.
+  claim if result is some(outcome) {
+    its_doors = doors_of(world, office)
+    funds = Outlook(world, office, its_doors).funds
+    identical(outcome, Outcome(world, office.ledger.size, its_doors, funds))
+  }
+
+  if office.is_selling or office.is_finished() { return none }
+  doors = doors_of(world, office)
+  Outcome(world, office.season(), doors, Outlook(world, office, doors).funds)
+}
 
 // Moves on from a season whose storms have come. At any other time, it does nothing.
 pub fn close_season(edit office: Office, world: World) {
-  if office.is_selling or office.is_finished() { return }
-  doors = doors_of(world, office)
-  outlook = Outlook(world, office, doors)
+  spec reported = outcome_of(world, old office)
+  claim if reported is none { identical(office, old office) }
+
+  // The ledger gains one entry, with the figures that the report showed.
+  claim if reported is some(shown) {
+    plan = Outlook(world, old office, doors_of(world, old office))
+    office.ledger
+        == old office.ledger + [
+          Entry {
+            policies: plan.policies,
+            premiums: plan.premiums,
+            backup: plan.backup_paid,
+            building: old office.building,
+            claims: total_of(shown.claims),
+          },
+        ]
+      and office.cash == plan.funds.cash - total_of(shown.claims).office
+  }
+
+  // An office goes bankrupt just when a claim is left short, and never with money in its safe.
+  claim if reported is some(shown) {
+    office.is_bankrupt() == shown.claims.any(it => it.split.unpaid > 0)
+      and (if office.is_bankrupt() { office.cash == 0 })
+  }
+
+  // No season is closed twice, and the next one's storms aren't in sight.
+  claim office.is_selling or office.is_finished()
+  claim office.seed == old office.seed
+
+  outcome = outcome_of(world, office) else return
+  outlook = Outlook(world, office, doors_of(world, office))
   entry = Entry {
     policies: outlook.policies,
     premiums: outlook.premiums,
     backup: outlook.backup_paid,
     building: office.building,
-    claims: total_of(Outcome(world, office.season(), doors, outlook.funds).claims),
+    claims: total_of(outcome.claims),
   }
 
+  prove if entry.claims.unpaid > 0 { entry.claims.office == outlook.funds.cash }
+  prove (entry.claims.unpaid > 0) == outcome.claims.any(it => it.split.unpaid > 0)
   office.record(entry, outlook.next_grade())
 }

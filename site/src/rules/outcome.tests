@@ -4,9 +4,10 @@ import ./world { Seed, stormy_world, tiny_world }
 
 const everyone: List<Order> = [:set_price(0, 3000), :set_price(1, 1000), :set_price(2, 1000)]
 
-fn outcome_for(world: World, office: Office) -> Outcome {
-  doors = doors_of(world, office)
-  Outcome(world, office.season(), doors, Outlook(world, office, doors).funds)
+// What the storms would do if selling stopped now.
+fn outcome_for(world: World, take office: Office) -> Outcome {
+  office.stop_selling()
+  outcome_of(world, office) else panic("the game is over")
 }
 
 test "one track brings a whole street's claims, from east to west" {
@@ -69,8 +70,21 @@ test "each season brings its own storms, and their claims go in the ledger" {
   expect office.ledger[season..].map(it => it.claims) == [Split { office: from_ada + 23_000 }]
 }
 
-// Plays a whole game, selling to every household that's worth it. `kept_percent` is the backup's
-// threshold as a part of the cash, and a branch is opened when the cash is six times its price.
+// Sells to every household that's worth it. `kept_percent` is the backup's threshold as a part of
+// the cash, and a branch is opened when the cash is six times its price.
+pub fn sell_shrewdly(edit office: Office, world: World, first_island: Size, kept_percent: Size?) {
+  if office.cash >= 6 * office.branch_price() {
+    office.follow(
+      :open_branch((first_island + [0, 3, 1, 4, 2, 5, 5][office.branches.size]) % 6),
+      world,
+    )
+  }
+
+  for door in doors_of(world, office) { office.follow(door.shrewd_order(), world) }
+  office.follow(:set_backup(kept_percent.map(percent => office.cash * percent / 100)), world)
+}
+
+// Plays a whole game that way.
 pub fn play_shrewdly(
   seed: Seed,
   first_island: Size,
@@ -81,15 +95,7 @@ pub fn play_shrewdly(
   var office = Office(seed)
   while not office.is_finished() and office.season() < seasons {
     storms = outcome_for(world, office).storms
-    if office.cash >= 6 * office.branch_price() {
-      office.follow(
-        :open_branch((first_island + [0, 3, 1, 4, 2, 5, 5][office.branches.size]) % 6),
-        world,
-      )
-    }
-
-    for door in doors_of(world, office) { office.follow(door.shrewd_order(), world) }
-    office.follow(:set_backup(kept_percent.map(percent => office.cash * percent / 100)), world)
+    sell_shrewdly(edit office, world, first_island, kept_percent)
     office.stop_selling()
     expect outcome_for(world, office).storms == storms
     close_season(edit office, world)

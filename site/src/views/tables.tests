@@ -1,5 +1,7 @@
-import test_tabs { css }
-import ../rules/outcome { play_shrewdly }
+import json
+import test_tabs { css, open_tab }
+import ../rules/outcome { play_shrewdly, sell_shrewdly }
+import ../rules/world { World }
 import ./steps { figure, open_office, overstretched_office, resume, skip_the_storms }
 
 with test_tabs
@@ -53,4 +55,27 @@ test "the ledger tells the backer's fee from what the backer paid, and carries t
   cells = tab.texts(css("tbody :is(td, th)"))
   expect cells[..9].join(" ") == "2027 12 $62,319 $43,973 $0 $100,000 $101,760 $0 $118,346"
   expect cells[9..].join(" ") == "2028 14 $79,287 $60,001 $0 $0 $0 $0 $137,632"
+}
+
+test "each later season reports its own storms, and the ledger gets the division that was reported" {
+  set_time_limit(120s)
+  tab = open_tab("/")
+  for (season, names, division) in [
+    (3, "Agnes Bianca Carmen Dora Ezra", "$69,324 $566,443 $0"),
+    (6, "Anton", "$17,105 $0 $0"),
+    (8, "Aurora Bonita Cora Dora", "$201,380 $156,324 $0"),
+  ] {
+    var office = play_shrewdly(2, 2, 50, seasons: season)
+    sell_shrewdly(edit office, World(2), 2, 50)
+    tab.store(:local, "office", json.encode(office))
+    skip_the_storms(tab)
+    expect tab.texts(css(".storms b:first-child")).join(" ") == names
+    expect tab.texts(css(".split-figures dd"))[..3].join(" ") == division
+    cash = figure(tab, "Cash")
+
+    tab.click("On to {2028 + season}")
+    tab.click("Ledger")
+    row = tab.texts(css("tbody tr:last-child :is(td, th)"))
+    expect row[0] == "{2027 + season}" and row[5..].join(" ") == "{division} {cash}"
+  }
 }
