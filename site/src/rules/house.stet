@@ -54,6 +54,9 @@ pub fn House.damage(self, wind: Mph, has_shutters: Bool) -> Dollars {
 pub fn House.claim_for(self, wind: Mph, has_shutters: Bool, deductible: Dollars) -> Dollars {
   claim result <= @damage(wind, has_shutters)
 
+  // What's left to the household is its deductible, or the whole damage if that's less.
+  claim @damage(wind, has_shutters) - result == min(deductible, @damage(wind, has_shutters))
+
   max(@damage(wind, has_shutters) - deductible, 0)
 }
 

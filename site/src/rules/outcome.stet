@@ -16,8 +16,13 @@ pub type Claim { pub readonly loss: Loss, pub readonly split: Split }
 pub type Outcome { pub readonly storms: List<Storm>, pub readonly claims: List<Claim> }
 
 fn Outcome.new(world: World, season: Size, doors: [Door], funds: Funds) -> Outcome {
+  proved require every id, door in doors { door.house.id == id }
+
   // The storms are those that the world began with, whatever has been sold.
   claim identical(result.storms, world.seasons[season].storms)
+
+  // Each damaged customer claims once for each storm, and nobody else claims.
+  claim are_losses_of(result.claims.map(it => it.loss), result.storms, doors)
 
   // The office never pays more than it has, and leaves nobody unpaid while it has a dollar.
   claim result.claims.sum(it => it.split.office) <= funds.cash
@@ -46,13 +51,56 @@ spec fn are_paid_in_turn(claims: [Claim], funds: Funds) -> Bool {
     and nobody_jumps_the_queue(splits)
 }
 
+spec fn damage_above_deductible(door: Door, storm: Storm) -> Int {
+  door.house.damage(storm.worst_wind(door.house.place), door.has_shutters)
+    - door.needs.largest_deductible
+}
+
+spec fn should_claim(door: Door, storm: Storm) -> Bool {
+  door.is_customer() and damage_above_deductible(door, storm) > 0
+}
+
+spec fn is_genuine(loss: Loss, storms: [Storm], doors: [Door]) -> Bool {
+  door = doors.get(loss.house) else return false
+  storm = storms.get(loss.storm) else return false
+  should_claim(door, storm)
+    and loss.amount == damage_above_deductible(door, storm)
+    and loss.wind == storm.worst_wind(door.house.place)
+    and identical(loss.moment, storm.worst_moment(door.house.place))
+}
+
+spec fn has_claimed_for_each(storms: [Storm], door: Door, found: [Loss]) -> Bool {
+  every index, storm in storms {
+    found.count(loss => loss.house == door.house.id and loss.storm == index)
+      == Int(should_claim(door, storm))
+  }
+}
+
+// None is made up, none is missing, and none is there twice.
+spec fn are_losses_of(found: [Loss], storms: [Storm], doors: [Door]) -> Bool {
+  (every loss in found { is_genuine(loss, storms, doors) })
+    and (every door in doors { has_claimed_for_each(storms, door, found) })
+}
+
 // The customers' losses, in the order that they happen.
 fn losses(storms: [Storm], doors: [Door]) -> List<Loss> {
+  proved require every id, door in doors { door.house.id == id }
+  claim are_losses_of(result, storms, doors)
+
   var found = List<Loss>()
-  for door in doors {
+  for id, door in doors {
+    invariant every loss in found { is_genuine(loss, storms, doors) }
+    invariant every loss in found { loss.house < id }
+    invariant every earlier in doors[..id] { has_claimed_for_each(storms, earlier, found) }
+
     policy = door.choice else continue
     if policy.insurer != :office { continue }
     for index, storm in storms {
+      invariant every loss in found { is_genuine(loss, storms, doors) }
+      invariant every loss in found { loss.house < id or (loss.house == id and loss.storm < index) }
+      invariant every earlier in doors[..id] { has_claimed_for_each(storms, earlier, found) }
+      invariant has_claimed_for_each(storms[..index], door, found)
+
       wind = storm.worst_wind(door.house.place)
       amount = door.house.claim_for(wind, door.has_shutters, policy.deductible)
       if amount == 0 { continue }
