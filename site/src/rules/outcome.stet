@@ -23,6 +23,7 @@ fn Outcome.new(world: World, season: Size, doors: [Door], funds: Funds) -> Outco
 
   // Each damaged customer claims once for each storm, and nobody else claims.
   claim are_losses_of(result.claims.map(it => it.loss), result.storms, doors)
+  claim are_in_order(result.claims.map(it => it.loss))
 
   // The office never pays more than it has, and leaves nobody unpaid while it has a dollar.
   claim result.claims.sum(it => it.split.office) <= funds.cash
@@ -82,15 +83,29 @@ spec fn are_losses_of(found: [Loss], storms: [Storm], doors: [Door]) -> Bool {
     and (every door in doors { has_claimed_for_each(storms, door, found) })
 }
 
+// Claims go storm by storm, and then by when the wind struck. A tie goes to the lower house id.
+spec fn comes_before(a: Loss, b: Loss) -> Bool {
+  if a.storm != b.storm { return a.storm < b.storm }
+  if a.moment != b.moment { a.moment < b.moment } else { a.house < b.house }
+}
+
+spec fn are_in_order(found: [Loss]) -> Bool {
+  every later in 0..found.size {
+    every earlier in 0..later { comes_before(found[earlier], found[later]) }
+  }
+}
+
 // The customers' losses, in the order that they happen.
 fn losses(storms: [Storm], doors: [Door]) -> List<Loss> {
   proved require every id, door in doors { door.house.id == id }
   claim are_losses_of(result, storms, doors)
+  claim are_in_order(result)
 
   var found = List<Loss>()
   for id, door in doors {
     invariant every loss in found { is_genuine(loss, storms, doors) }
     invariant every loss in found { loss.house < id }
+    invariant are_by_house(found)
     invariant every earlier in doors[..id] { has_claimed_for_each(storms, earlier, found) }
 
     policy = door.choice else continue
@@ -98,6 +113,7 @@ fn losses(storms: [Storm], doors: [Door]) -> List<Loss> {
     for index, storm in storms {
       invariant every loss in found { is_genuine(loss, storms, doors) }
       invariant every loss in found { loss.house < id or (loss.house == id and loss.storm < index) }
+      invariant are_by_house(found)
       invariant every earlier in doors[..id] { has_claimed_for_each(storms, earlier, found) }
       invariant has_claimed_for_each(storms[..index], door, found)
 
@@ -109,8 +125,18 @@ fn losses(storms: [Storm], doors: [Door]) -> List<Loss> {
     }
   }
 
+  // No moment is NaN, which would have no place in the order.
+  prove every loss in found { 0.0 <= loss.moment <= 1.0 }
   found.sort_by(loss => (loss.storm, loss.moment))
   found
+}
+
+spec fn are_by_house(found: [Loss]) -> Bool {
+  every later in 0..found.size {
+    every earlier in 0..later {
+      if found[earlier].storm == found[later].storm { found[earlier].house < found[later].house }
+    }
+  }
 }
 
 fn settled(all_losses: [Loss], funds: Funds) -> List<Claim> {

@@ -57,9 +57,13 @@ fn Storm.worst_wind_along(self, path: [Point], place: Point) -> Mph {
 
 // The progress at which a place first feels its worst wind.
 pub fn Storm.worst_moment(self, place: Point) -> F64 {
+  claim 0.0 <= result <= 1.0
+
   worst = @worst_wind(place)
   var early = 0.0, late = 1.0
   for _ in 0..12 {
+    invariant 0.0 <= early <= 1.0 and 0.0 <= late <= 1.0
+
     middle = (early + late) / 2.0
     if @worst_wind_along(@track_until(middle), place) < worst {
       early = middle

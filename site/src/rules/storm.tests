@@ -29,4 +29,18 @@ test "the worst wind matches a gauge that's read all through the storm" (x: u8, 
   expect 0 <= Int(storm.worst_wind(place)) - highest <= 2
 }
 
+test "the worst moment is when a gauge first reads the worst wind" (x: u8, y: u8) {
+  place = Point { x: F64(x), y: F64(y) }
+  moment = storm.worst_moment(place)
+
+  // Moments are found to one part in 4096.
+  step = (moment * 4096.0).to_int_clamped()
+  readings = List.filled_by(step + 1, it => {
+    storm.wind_at(storm.center_at(F64(it) / 4096.0).distance_to(place).to_int_clamped())
+  })
+
+  expect readings[..step].all(wind => wind < storm.worst_wind(place))
+  expect readings[step] == storm.worst_wind(place)
+}
+
 expect [73, 74, 96, 111, 130, 157].map(wind => category(wind)) == [0, 1, 2, 3, 4, 5]
