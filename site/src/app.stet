@@ -3,6 +3,8 @@ import widgets/shortcuts
 import widgets/tabs
 import widgets/tooltips
 import ./game
+import ./rules/office { Office }
+import ./rules/outcome { close_season }
 import ./selection
 import ./views/ending { Ending }
 import ./views/help { Help }
@@ -12,6 +14,9 @@ import ./views/plan { Plan }
 import ./views/report { Report }
 import ./views/stage { Stage }
 import ./views/top_bar { TopBar }
+
+// No handler, on any screen, can write in the ledger except by closing a season.
+claim never uses Office.record except [close_season]
 
 type Command = undo | close_card | help
 

@@ -1,5 +1,6 @@
 import json
-import test_tabs { css, open_tab }
+import test_tabs { css, open_tab, role }
+import ./rules/outcome { play_shrewdly }
 import ./views/steps { figure, open_office, overstretched_office, resume, skip_the_storms }
 
 with test_tabs
@@ -35,6 +36,38 @@ test "a tab that missed the start of a season can't turn the game back" {
   tab.store(:local, "office", json.encode(office), is_heard: false)
   tab.click("Drop Nutmeg Lane")
   expect figure(tab, "All claims") == "$38,109"
+}
+
+test "a tab that missed a whole season catches up, whichever step it tries" {
+  step = each("Undo", "Let the storms come", "On to 2028")
+  tab = open_office()
+  if step == "On to 2028" { skip_the_storms(tab) }
+  later = json.encode(play_shrewdly(2, 2, 50, seasons: 2))
+  tab.store(:local, "office", later, is_heard: false)
+  tab.click(step)
+  expect tab.stored(:local, "office") == later
+  expect figure(tab, "Season 3 of 15") == "2029" and tab.is_disabled("Undo")
+}
+
+test "one tab's undo can't take back the storms that another let come" {
+  first = open_office()
+  first.click("Cover Nutmeg Lane")
+  second = open_tab("/")
+  skip_the_storms(second)
+  second.click("On to 2028")
+  first.press("control+z")
+  expect first.is_disabled("Undo") and figure(first, "Cash") == "$205,631"
+}
+
+test "if the browser can't save, the player is told, and the storms still count" {
+  tab = open_office()
+  tab.click("Cover Nutmeg Lane")
+  tab.set_storage_full(true)
+  skip_the_storms(tab)
+  expect tab.has_text(role(:alert), "Your changes couldn't be saved on this device.")
+  tab.press("control+z")
+  tab.click("On to 2028")
+  expect tab.texts(css(".standing dd")) == ["2028", "$205,631", "5", "B"]
 }
 
 test "the keys open the help and close a card" {
