@@ -1,0 +1,110 @@
+// Whole games in the stormy world, played beside a plain model that shares no code with the rules.
+import ./door { office_after }
+import ./office { Entry }
+import ./outcome { close_season, outcome_of }
+import ./settlement { Split }
+import ./world { stormy_world }
+
+type Neighbor = Int where 0 <= it <= 1
+
+// These are on each side of the rival's price, which is $5,000 and later $4,500.
+table Price   | dollars: Size {
+  free        | 0
+  under_late  | 4499
+  at_late     | 4500
+  under_first | 4999
+  at_first    | 5000
+}
+
+type Step =
+  | ask(Neighbor, Price)
+  | withdraw(Neighbor)
+  | shutter(Neighbor)
+  | back_above(thousands: u8?)
+
+type Steps = List<Step> where it.size <= 4
+type Seasons = List<Steps> where it.size == 15
+
+data Roof { price: Int? = none, has_shutters: Bool = false }
+data Model { cash: Int = 175_000, roofs: List<Roof> = [Roof {}, Roof {}], threshold: Int? = none }
+
+fn Model.fee(self, customers: [Int]) -> Int {
+  threshold = @threshold else return 0
+  payouts = [[0, 0], [90_000, 190_000], [10_000, 30_000], [0, 0]].map(year => {
+    max(customers.sum(id => year[id] / (1 + Int(@roofs[id].has_shutters))) - threshold, 0)
+  })
+
+  average = payouts.sum() / 4
+  deviation = (payouts.sum(it => (it - average).pow(2)) / 4).isqrt()
+  (110 * average + 14 * deviation).ceil_div(100)
+}
+
+// Returns the season's entry, and each claim's house and division.
+fn Model.play(edit self, season: Int, building: Int) -> (Entry, List<(Int, Split)>) {
+  rival = if season == 0 { 5000 } else { 4500 }
+  customers = [0, 1].filter(id => (@roofs[id].price else rival) < rival)
+  premiums = customers.sum(id => @roofs[id].price else 0)
+  fee = @fee(customers)
+  var entry = Entry { policies: customers.size, premiums, backup: 0, building, claims: Split {} }
+  var until_backer = Int.max_value()
+  if @threshold is some(threshold) and fee <= @cash + premiums {
+    entry.backup = fee
+    until_backer = threshold
+  }
+
+  @cash += premiums - entry.backup
+  var claims = List<(Int, Split)>()
+  for (id, wind) in [(0, 80 + 5 * season), (1, 80 + 5 * season), (1, 110), (0, 110)] {
+    amount = 10 * (wind - 60 - 15 * Int(@roofs[id].has_shutters)).pow(2) - 2000
+    if amount <= 0 or not customers.has(id) { continue }
+    owed = min(amount, until_backer)
+    paid = min(owed, @cash)
+    until_backer -= owed
+    @cash -= paid
+    claims.push((id, Split { office: paid, backer: amount - owed, unpaid: owed - paid }))
+    entry.claims.office += paid
+    entry.claims.backer += amount - owed
+    entry.claims.unpaid += owed - paid
+  }
+
+  (entry, claims)
+}
+
+test "a whole game agrees with a plain model, claim by claim" (seasons: Seasons) {
+  world = stormy_world()
+  var office = office_after([]), model = Model {}, building = 25_000
+  for season, steps in seasons {
+    for step in steps {
+      match step {
+        :ask(id, price) => {
+          office.follow(:set_price(id, price.dollars), world)
+          model.roofs[id].price = Int(price.dollars)
+        }
+        :withdraw(id) => {
+          office.follow(:withdraw(id), world)
+          model.roofs[id].price = none
+        }
+        :shutter(id) => {
+          office.follow(:fit_shutters(id), world)
+          if model.roofs[id].has_shutters or model.cash < 4000 { continue }
+          model.roofs[id].has_shutters = true
+          model.cash -= 4000
+          building += 4000
+        }
+        :back_above(thousands) => {
+          office.follow(:set_backup(thousands.map(it => Int(it) * 1000)), world)
+          model.threshold = thousands.map(it => Int(it) * 1000)
+        }
+      }
+    }
+
+    (entry, claims) = model.play(season, replace(edit building, 0))
+    office.stop_selling()
+    outcome = outcome_of(world, office) else panic("selling has stopped")
+    expect outcome.claims.map(it => (Int(it.loss.house), it.split)) == claims
+    close_season(edit office, world)
+    expect office.ledger[season..] == [entry] and office.cash == model.cash
+    expect office.is_selling == (entry.claims.unpaid == 0 and season < 14)
+    if not office.is_selling { break }
+  }
+}
