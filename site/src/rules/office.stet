@@ -58,6 +58,9 @@ pub fn Office.is_finished(self) -> Bool { @is_bankrupt() or @ledger.size >= seas
 
 // The season that's being played, counting from 0. Once the game is finished, it's the last one.
 pub fn Office.season(self) -> Size {
+  claim result < season_count
+  claim if not @is_finished() { result == @ledger.size }
+
   if @is_finished() { min(@ledger.size, season_count) - 1 } else { @ledger.size }
 }
 
