@@ -20,28 +20,36 @@ The game is saved in the browser. A chain's number, under New game, always bring
 ## The rules that it keeps
 
 **A season's storms are fixed before any policy is sold.** A `World` makes all 15 seasons from the seed alone, and the compiler lets no other file change one.
-- Proved: a season's outcome has exactly the world's storms for that season, whatever was sold. Once selling has stopped, the office refuses every order.
-- Only tested: that the page asks for the right season, and that a reload, Undo or a second tab can't take back a storm.
+- Proved: a season's outcome has exactly the world's storms for the first season that the ledger lacks, whatever was sold. There's no outcome until selling stops, and from then on the office refuses every order.
+- Only tested: that the page uses its office's own world, and that a reload, Undo or a second tab can't take back a storm. If the browser can't save, the page says so and plays on. A reload then goes back to the last save, which may be from before a storm.
 
 **Each household takes the cheapest offer that it can afford and that meets its needs.** Its needs are a largest deductible and a lowest grade of insurer.
-- Proved: at every door, the offer taken is the cheapest of those that fit the budget and both needs. A household goes without only if none fits.
-- Only tested: which offers reach a door, and that a tie goes to the rival.
+- Proved: at every door, the offer taken is the cheapest of those that fit the budget and both needs. A household goes without only if none fits, and a tie goes to the rival.
+- Proved: those offers are the rivals' quotes at this season's price level, and the office's at the price that was asked. The top price wins the house, and a dollar more doesn't.
+- Proved: while it's selling, the office carries out each order that it has the branch and the cash for, and changes nothing else. It never buys the same branch or shutters twice.
+- Only tested: the amounts of budgets, usual quotes and price levels, and the grade that the office earns.
 
 **Every claim divides into whole dollars paid by you, paid by your backer or left unpaid.**
-- Proved: the three parts are never negative, and add up to the claim. Given a season's claims and the office's funds, the backer pays exactly what's above the threshold, the office never pays more than it has, and nobody goes unpaid while it has a dollar left. Those funds are its cash and premiums, less the backer's fee, and its cash always agrees with its ledger.
-- Only tested: finding who claims and for how much, the order of the claims, and copying their totals into the ledger.
+- Proved: each customer claims once for each storm whose damage is above its deductible, for the difference. Nobody else claims.
+- Proved: claims go storm by storm, then by the moment that the wind struck, and then by house id. The office pays nothing on a claim while an earlier one is short.
+- Proved: the three parts are never negative, and add up to the claim. After each claim, the backer has paid exactly what's above the threshold, the office hasn't paid more than it has, and nobody has gone unpaid while it has a dollar left.
+- Proved: the office's funds are its cash and its customers' premiums, less the backer's fee. There's a backer, at the threshold that the player chose, just when one was chosen and its whole fee is paid. Otherwise nothing is paid.
+- Proved: closing a season adds one entry to the ledger, with that season's premiums, fee and division of claims. The cash always agrees with the ledger. The office goes bankrupt just when a claim is left short, and the compiler lets no handler add an entry any other way.
+- Only tested: the wind that a house feels, the moment that it strikes, how much damage it does, and the size of the backer's fee. The proofs above take those as they're given. The report and the ledger get their claims from the same function, `outcome_of`, but that the page draws them rightly is only tested.
 
 It's also proved that the wind is calm in the eye and at its peak in the ring, that calm wind does no damage, that one storm's claim is never more than the house is worth, and that shutters never add damage. The proofs cover calls that return, and don't rule out a panic.
 
-Everything else is only tested: the islands, a house's distance from a track, the sample years, the backer's fee, grades, and all that the page shows. The page tests read back figures, tables and pixels of the canvases.
+One rule is checked at run time: a save whose cash doesn't agree with its ledger is refused as it's read. Nothing checks that a save was reached by fair play.
+
+Everything else is only tested: the islands, the sample years, and all that the page shows. The page tests read back figures, tables and pixels of the canvases. rules/model.tests plays generated games beside a plain model, in a small world where no two seasons are alike.
 
 ## Choices where the brief is silent
 
 - The threshold is on a season's total, and the backer has no upper limit. It pays its part even if you go bankrupt.
-- Claims are paid in the order that the wind struck, so it's the latest that go unpaid.
+- Claims are paid in the order that the wind struck, so those that go unpaid come after your cash has gone, and before any backer takes over.
 - A house is mended between storms, and its deductible applies to each one. Your offer always has the largest deductible that the household accepts.
 - The 500 sample years are the century on record and 400 more from the same climate. None is a season that you'll play.
-- The backer charges 110% of its average payout over those years, plus 14% of that payout's standard deviation.
+- The backer charges 110% of its average payout over those years, plus 14% of that payout's standard deviation. So cover above your worst sample year is free, and still pays if a real season is worse.
 - Rivals never fail, and don't notice shutters. Their prices rise after damage, and sink after calm seasons.
 
 ## The code
