@@ -145,6 +145,9 @@ fn settled(all_losses: [Loss], funds: Funds) -> List<Claim> {
   claim result.size == all_losses.size
   claim identical(result.map(it => it.loss), all_losses)
   claim are_paid_in_turn(result, funds)
+  claim if funds.threshold is some(threshold) {
+    result.sum(it => it.split.backer) == max(result.sum(it => it.loss.amount) - threshold, 0)
+  }
 
   splits = funds.settle(all_losses.map(loss => loss.amount))
   List.filled_by(all_losses.size, i => Claim { loss: all_losses[i], split: splits[i] })
