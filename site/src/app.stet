@@ -18,9 +18,13 @@ import ./views/top_bar { TopBar }
 // No handler, on any screen, can write in the ledger except by closing a season.
 claim never uses Office.record except [close_season]
 
+// Nor can one save without first finding that this tab shows the latest game.
+claim before Storage.set(_, _, _) { game.is_out_of_date returned false }
+
 type Command = undo | close_card | help
 
-const commands: List<shortcuts.Command<Command>> = [
+// As a const, this would stop the proof above, which can't show that these keys are valid.
+live commands: List<shortcuts.Command<Command>> = [
   shortcuts.Command { id: :undo, label: "Undo", keys: "mod+z" },
   shortcuts.Command { id: :close_card, label: "Close a card", keys: "escape" },
   shortcuts.Command { id: :help, label: "Show this help", keys: "?" },
@@ -40,7 +44,7 @@ view Page() {
 
   <div
     class="game dark"
-    on.keydown={if @listener.press(event, commands) is some(command) { run(command) }}
+    on.keydown={if @listener.press(event, @commands) is some(command) { run(command) }}
   >
     <TopBar on.help={run(:help)}/>
     <main>
@@ -62,7 +66,7 @@ view Page() {
       }
     </aside>
     if @shows_help {
-      <Help on.close={@shows_help = false}><shortcuts.Sheet commands={commands}/></Help>
+      <Help on.close={@shows_help = false}><shortcuts.Sheet commands={@commands}/></Help>
     }
     <tooltips.Tooltips/>
   </div>
