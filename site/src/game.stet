@@ -76,6 +76,7 @@ pub fn close_books() {
 }
 
 pub fn start_over(new_seed: Seed) {
+  if is_out_of_date() { return }
   forget_history()
   @saved.set(Office(new_seed))
 }
