@@ -26,6 +26,19 @@ test "covering a street skips the house that would lose money, and lasts through
   expect figure(tab, "Roofs") == "0" and tab.is_disabled("Drop Nutmeg Lane")
 }
 
+test "covering a street or a table's rows leaves alone a skipped house that was priced by hand" {
+  steps = each(
+    "All of Conch Key; Cover Nutmeg Lane",
+    "Households; Select 2 Nutmeg Lane; Cover at top prices",
+  )
+  tab = open_office()
+  tab.click("2 Nutmeg Lane")
+  tab.type("Slide your price", "1000")
+  for step in steps.split_text("; ") { tab.click(step) }
+  tab.click("2 Nutmeg Lane")
+  expect tab.texts(css(".yours.taken b")) == ["$1,000"]
+}
+
 test "each branch costs more, until the office can't afford one" {
   tab = open_office()
   for (island, price) in [("Marigold", 25), ("Tamarind", 50), ("Belle Rive", 75)] {
