@@ -138,6 +138,30 @@ pub fn Door.shrewd_order(self) -> Order {
   }
 }
 
+// Whether an order wins this house at its top price, and that beats its average claims.
+spec fn wins_at_a_profit(order: Order, door: Door) -> Bool {
+  order is :set_price(id, price)
+    and id == door.house.id
+    and door.top_price() == price
+    and price > door.average_claims
+}
+
+// Asks the top price of each of these houses that's worth it, and skips the rest.
+pub fn orders_to_cover(doors: [Door]) -> List<Order> {
+  // Covering never takes an offer back, or loses a customer.
+  claim every order in result {
+    any door in doors { wins_at_a_profit(order, door) }
+  }
+
+  claim every door in doors {
+    if door.top_price() is some(top) and top > door.average_claims {
+      result.has(:set_price(door.house.id, top))
+    }
+  }
+
+  doors.map(door => door.shrewd_order())
+}
+
 // Whether the household would pay the office at least twice what it claims in an average year.
 pub fn Door.is_bargain(self) -> Bool { @top_margin() is some(margin) and margin >= @average_claims }
 

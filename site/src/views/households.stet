@@ -2,7 +2,7 @@
 import fields
 import extra/data_table { DataTable, column }
 import ../game
-import ../rules/door { Door }
+import ../rules/door { Door, orders_to_cover }
 import ../rules/money { dollars, signed_dollars }
 import ../rules/office { Order }
 import ../selection
@@ -92,7 +92,7 @@ view Actions(doors: [Door], on.done) {
     <button
       class="primary"
       data-tip="Skips any house that would pay less than it claims"
-      on.click={give(doors.map(door => door.shrewd_order()))}
+      on.click={give(orders_to_cover(doors))}
     >
       "Cover at top prices"
     </button>

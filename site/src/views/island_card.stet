@@ -1,6 +1,6 @@
 // An island's card, where the player opens a branch and then works its streets.
 import ../game
-import ../rules/door { Door }
+import ../rules/door { Door, orders_to_cover }
 import ../rules/money { dollars }
 import ../rules/office { Order }
 import ../selection
@@ -72,7 +72,7 @@ view Street(doors: [Door]) {
         class="small cover"
         aria-label="Cover {@name}"
         disabled={not game.office.is_selling}
-        on.click={game.give(doors.map(door => door.shrewd_order()))}
+        on.click={game.give(orders_to_cover(doors))}
       >
         "Cover"
       </button>
