@@ -159,7 +159,7 @@ pub fn orders_to_cover(doors: [Door]) -> List<Order> {
     }
   }
 
-  doors.map(door => door.shrewd_order())
+  doors.map(door => door.shrewd_order()).filter(order => order is :set_price(_, _))
 }
 
 // Whether the household would pay the office at least twice what it claims in an average year.
