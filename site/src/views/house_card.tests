@@ -55,6 +55,18 @@ test "a price that's left in its field goes to its own house, and not to the nex
   expect tab.texts(css(".lot.customer")) == ["1"]
 }
 
+test "a price that's left in its field is kept when a finger chooses the next house" {
+  tab = open_office()
+  tab.click("1 Nutmeg Lane")
+  tab.type("Your price", "900")
+  neighbor = house_pixel(tab, 49)
+  tab.finger_down(css(map), neighbor.x, neighbor.y)
+  tab.finger_up()
+  expect tab.texts(css(".map-card h2")) == ["2 Nutmeg Lane"]
+  tab.click("All of Conch Key")
+  expect tab.texts(css(".lot.customer")) == ["1"]
+}
+
 test "a household that needs grade A won't take even a free policy" {
   tab = open_office()
   tab.click("2 Skiff Street")
