@@ -1,4 +1,6 @@
-import test_tabs { BrowserTab, css, open_tab }
+import json
+import test_tabs { BrowserTab, css, open_tab, wait }
+import ../rules/office { Office }
 import ./steps { color_at, figure, house_pixel, map, open_office, press_at }
 
 with test_tabs
@@ -65,6 +67,28 @@ test "a price that's left in its field is kept when a finger chooses the next ho
   expect tab.texts(css(".map-card h2")) == ["2 Nutmeg Lane"]
   tab.click("All of Conch Key")
   expect tab.texts(css(".lot.customer")) == ["1"]
+}
+
+test "a typed price is kept whichever press takes its card away, by mouse or by finger" {
+  set_time_limit(120s)
+  is_finger = each(false, true)
+  tab = open_office()
+  tab.click("Cover Nutmeg Lane")
+  var lost = List<Text>()
+  for index, target in [
+    css(map), css("#bad-years"), "Close", "All of Conch Key", "Marigold", "Map the worst",
+    "Ledger", "Let the storms come",
+  ] {
+    for step in ["Map", "Conch Key", "1 Nutmeg Lane"] { tab.click(step) }
+    tab.type("Your price", "{900 + index}")
+    wait(1s)  // Otherwise a tap could count as the second of a pair.
+    if is_finger { tab.tap(target) } else { tab.click(target) }
+    expect not tab.is_visible("Your price")
+    saved = json.decode<Office>(tab.stored(:local, "office") else panic("the office is open"))
+    if saved.prices.get(48) != Dollars(900 + index) { lost.push(target) }
+  }
+
+  expect lost == []
 }
 
 test "a household that needs grade A won't take even a free policy" {
