@@ -31,7 +31,8 @@ pub view BadYears() {
         class="chart-canvas"
         role="img"
         aria-label="A chart of sample years. The worst brings {dollars(game.outlook.years[0].claimed)} of claims."
-        on.pointerup={selection.choose(:bad_year(rank_at(event.x * chart_width / event.width)))}
+        // A finger's pointerup would be too soon, since a typed price isn't saved until after it.
+        on.mouseup={selection.choose(:bad_year(rank_at(event.x * chart_width / event.width)))}
       ></canvas>
       if game.outlook.policies == 0 {
         <p class="hint">"Cover a roof, and see here what a bad year would cost you."</p>

@@ -52,6 +52,9 @@ task show_all {
 pub view IslandMap() {
   var pointers = gestures.Pointers()
 
+  // A tap chooses at its mouseup, since a typed price isn't saved until after a finger's pointerup.
+  var was_tap = false
+
   task repaint {
     restart on @camera, @hovered, game.office, selection.chosen, playback.position
 
@@ -72,7 +75,8 @@ pub view IslandMap() {
         if @pointers.move(event) is some(motion) { @camera.follow(motion) }
         @hovered = thing_under(event)
       }
-      on.pointerup={if @pointers.lift(event) { selection.choose(thing_under(event)) }}
+      on.pointerup={@was_tap = @pointers.lift(event)}
+      on.mouseup={if @was_tap { selection.choose(thing_under(event)) }}
       on.pointerleave={@hovered = none}
       on.pointercancel={@pointers.cancel(event)}
       on.wheel.prevent={@camera.follow(gestures.wheel(event, always_zooms: true))}
