@@ -1,6 +1,7 @@
 // Whatever a mouse can do or find out, the keys can too.
 import test_tabs { BrowserTab, css, open_tab, role, wait }
-import ./steps { map }
+import ../rules/world { World }
+import ./steps { map, overstretched_office, resume }
 
 with test_tabs
 
@@ -40,4 +41,38 @@ test "the keys can find out what Clustering means" {
   tab_to(tab, css(".tiles [data-tip]"))
   wait(1s)
   expect tab.has_text(role(:tooltip), "because your customers share their storms")
+}
+
+test "every house on the map has a button on its island's card, with a branch there or without" {
+  tab = resume(overstretched_office())
+  world = World(2)
+  for index, island in world.islands {
+    tab.press_in(island.name, "enter")
+    for household in world.households.filter(it => it.house.island == index) {
+      expect tab.is_enabled(role(:button, household.house.address()))
+    }
+  }
+}
+
+test "Tab stops at everything that has a tip, on every card and screen" {
+  tab = resume(overstretched_office())
+  var missed = Set<Text>()
+  for step in [
+    "Map",
+    "Belle Rive",
+    "Conch Key",
+    "1 Nutmeg Lane",
+    "Map the worst",
+    "Households",
+    "Select 2 Driftwood Walk",
+    "Ledger",
+    "Let the storms come",
+    "Skip to the end",
+    "Close the books",
+  ] {
+    tab.click(step)
+    for text in tab.texts(css(`[data-tip]:not(button, [tabindex="0"])`)) { missed.add(text) }
+  }
+
+  expect missed == Set<Text>()
 }
