@@ -58,6 +58,7 @@ view Clustering() {
     <Figure
       label="Clustering"
       value={if game.outlook.clustering() is some(times) { "{times.to_fixed(1)}×" } else { "–" }}
+      tabindex="0"
       data-tip="How many times worse a 1-in-100 year is because your customers share their storms"
     />
   </dl>

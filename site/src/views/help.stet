@@ -29,6 +29,7 @@ pub view Help(on.close, children: view()) {
       </Topic>
     </div>
     children()
+    <p class="hint">"On the map, + and − zoom, the arrows move, and 0 shows it all."</p>
     <footer><button class="primary" on.click={on.close()}>"Back to work"</button></footer>
   </dialog.Dialog>
 }

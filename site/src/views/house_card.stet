@@ -28,6 +28,7 @@ pub view HouseCard(door: Door) {
       <Figure
         label="Largest deductible"
         value={dollars(door.needs.largest_deductible)}
+        tabindex="0"
         data-tip="The part of each storm's damage that they can bear themselves. Your offer uses it."
       />
       <Figure label="Insurer's grade" value={wanted_grades(door.needs.lowest_grade)}/>

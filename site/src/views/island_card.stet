@@ -8,20 +8,20 @@ import ./parts { Card, Figure }
 
 pub view IslandCard(index: Size) {
   live doors = game.doors.filter(door => door.house.island == index)
+  live has_branch = game.office.branches.has(index)
 
   <Card
     title={game.world.islands[index].name}
     subtitle="{selection.past_hurricanes.size.with_noun("hurricane", "hurricanes")} in the past century"
   >
-    if game.office.branches.has(index) {
-      for first in @doors.filter(door => door.house.number == 1) key first.house.id {
-        <Street doors={@doors.filter(door => door.house.street == first.house.street)}/>
-      }
+    if not @has_branch { <Prospects index={index} doors={@doors}/> }
+    for first in @doors.filter(door => door.house.number == 1) key first.house.id {
+      <Street doors={@doors.filter(door => door.house.street == first.house.street)}/>
+    }
+    if @has_branch {
       <p class="hint">
         "Choose a house to set its price. Cover asks the top price all along a street, and skips any house that would pay less than it claims."
       </p>
-    } else {
-      <Prospects index={index} doors={@doors}/>
     }
   </Card>
 }
@@ -68,22 +68,24 @@ view Street(doors: [Door]) {
           "{door.house.number}"
         </button>
       }
-      <button
-        class="small cover"
-        aria-label="Cover {@name}"
-        disabled={not game.office.is_selling}
-        on.click={game.give(orders_to_cover(doors))}
-      >
-        "Cover"
-      </button>
-      <button
-        class="small ghost"
-        aria-label="Drop {@name}"
-        disabled={not game.office.is_selling or doors.all(door => door.asking_price() is none)}
-        on.click={game.give(doors.map(door => Order.withdraw(door.house.id)))}
-      >
-        "Drop"
-      </button>
+      if doors[0].has_branch {
+        <button
+          class="small cover"
+          aria-label="Cover {@name}"
+          disabled={not game.office.is_selling}
+          on.click={game.give(orders_to_cover(doors))}
+        >
+          "Cover"
+        </button>
+        <button
+          class="small ghost"
+          aria-label="Drop {@name}"
+          disabled={not game.office.is_selling or doors.all(door => door.asking_price() is none)}
+          on.click={game.give(doors.map(door => Order.withdraw(door.house.id)))}
+        >
+          "Drop"
+        </button>
+      }
     </div>
   </div>
 }

@@ -1,6 +1,7 @@
 .map { position: relative; height: 100%; overflow: clip; background: #092a40 }
 canvas { position: absolute; inset: 0; width: 100%; height: 100%; touch-action: none }
 canvas.pointing { cursor: pointer }
+canvas:focus-visible { outline: 2px solid var(--primary); outline-offset: -2px }
 
 .sign {
   position: absolute;

@@ -66,8 +66,9 @@ pub view IslandMap() {
   <div class="map" class.stormy={playback.position is not none}>
     <canvas
       id="map"
-      role="img"
+      role="application"
       aria-label="A map of the islands"
+      tabindex="0"
       class.pointing={@hovered is not none}
       on.mount={measure(element)}
       on.pointerdown={@pointers.press(event)}
@@ -80,6 +81,10 @@ pub view IslandMap() {
       on.pointerleave={@hovered = none}
       on.pointercancel={@pointers.cancel(event)}
       on.wheel.prevent={@camera.follow(gestures.wheel(event, always_zooms: true))}
+      on.keydown={
+        @camera.follow(gestures.key(event, @camera.width, @camera.height) else return)
+        event.prevent_default()
+      }
     ></canvas>
     <IslandSigns/>
     <buttons.Buttons

@@ -48,6 +48,7 @@ view Legend() {
       class="dot"
       color={colors.bargain}
       label="Bargain"
+      tabindex="0"
       data-tip="Would pay at least twice its average claims"
     />
     <Key class="dot" color={colors.unpaid} label="Turned you down"/>
