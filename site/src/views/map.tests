@@ -36,6 +36,13 @@ test "the islands' signs follow the zoom, and Show all brings them back" {
   expect tab.bounding_box("Tamarind") == before
 }
 
+test "on a large phone that's held sideways, a finger can choose the westernmost island" {
+  tab = open_tab("/")
+  tab.resize(932, 430)
+  tab.tap("Marigold")
+  expect tab.texts(css(".map-card h2")) == ["Marigold"]
+}
+
 test "a bargain is marked in green, and a refusal in red" {
   tab = open_office()
   tab.resize(2400, 1800)
