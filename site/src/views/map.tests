@@ -1,6 +1,8 @@
-import test_tabs { becomes_true, css, open_tab, wait }
+import test_tabs { BoundingBox, becomes_true, css, open_tab, wait }
+import ../rules/office { Office }
+import ../rules/outcome { play_shrewdly }
 import ../rules/world { World }
-import ./steps { color_at, house_pixel, map, open_office, pixel_of, press_at }
+import ./steps { color_at, house_pixel, map, open_office, pixel_of, press_at, resume }
 
 with test_tabs
 
@@ -41,6 +43,41 @@ test "on a large phone that's held sideways, a finger can choose the westernmost
   tab.resize(932, 430)
   tab.tap("Marigold")
   expect tab.texts(css(".map-card h2")) == ["Marigold"]
+}
+
+// Its briefing has news of prices, a refusal, a cheap policy, bargains and advice.
+fn office_with_long_briefing() -> Office {
+  world = World(2)
+  var office = play_shrewdly(2, 2, 50, seasons: 1)
+  for house in 28..37 { office.follow(:withdraw(house), world) }
+  office.follow(:set_price(38, 99_999), world)
+  office.follow(:set_price(39, 9), world)
+  office
+}
+
+test "a card that can't be closed hides no island's sign, in a window of any size" {
+  set_time_limit(120s)
+  (office, lines) = each((Office(2), 0), (office_with_long_briefing(), 5))
+  tab = resume(office)
+  expect tab.count(css(".map-card li")) == lines
+
+  var crowded = List<(Int, Int)>()
+  for width in [390, 900, 901, 1024, 1280] {
+    for height in [360, 430, 500, 540, 541, 600, 800] {
+      tab.resize(width, height)
+      card = tab.bounding_box(css(".map-card"))
+      middles = tab.bounding_boxes(css(".sign")).map(sign => BoundingBox {
+        x: sign.x + sign.width / 2.0,
+        y: sign.y + sign.height / 2.0,
+        width: 1.0,
+        height: 1.0,
+      })
+
+      if middles.any(middle => middle.overlaps(card)) { crowded.push((width, height)) }
+    }
+  }
+
+  expect crowded == []
 }
 
 test "a bargain is marked in green, and a refusal in red" {
