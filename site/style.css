@@ -115,8 +115,8 @@ h2, h3 { font-family: var(--font-heading); letter-spacing: 0 }
   .desk > section, .desk > footer { gap: 3px; padding-block: 5px }
 }
 
-/* On a narrow screen, the card and the desk go below the map, and the main button stays in reach. */
-@media (max-width: 900px) {
+/* On a small screen, the card and the desk go below the map, and the main button stays in reach. */
+@media (max-width: 900px), (max-height: 540px) {
   .game { display: block; height: auto; min-height: 100dvh; padding-bottom: 8rem }
   .stage { display: block }
   .map-card { position: static; width: auto; max-height: none; margin: 4px 10px 10px; box-shadow: none }

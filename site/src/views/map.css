@@ -20,7 +20,7 @@ canvas:focus-visible { outline: 2px solid var(--primary); outline-offset: -2px }
 .sign { transition: opacity 0.4s }
 .stormy .sign { opacity: 0.3 }
 
-@media (max-width: 900px) {
+@media (max-width: 900px), (max-height: 540px) {
   .map { width: 100%; height: auto; max-height: 70dvh; aspect-ratio: 6 / 5.2 }
   .sign { translate: -50% -20%; min-height: 0; padding: 0 7px; font-size: 0.72rem }
 }

@@ -22,7 +22,7 @@ h1 :global(svg) { color: var(--primary) }
   h1 { font-size: 1.3rem }
 }
 
-@media (max-width: 900px) {
+@media (max-width: 900px), (max-height: 540px) {
   .top-bar { justify-content: space-between; column-gap: 0; padding: 6px 10px 0 }
   .standing { order: 1; width: 100%; justify-content: space-between }
   .top-bar :global([role=tablist]) { order: 2; width: 100% }
