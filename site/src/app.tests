@@ -94,11 +94,19 @@ test "every screen fits a phone, and the storms bring the map into view" {
   expect tab.bounding_box(css("#map")).y > 0.0
 }
 
-test "a save that can't be read gives a new game" {
+test "a save that can't be read gives a new game, and the player is told" {
+  saved = json.encode(overstretched_office())
+  damaged = each("lost at sea", Text(saved.first_bytes(60)), saved.replace("35120", "35121"))
   tab = open_tab("/")
-  tab.store(:local, "office", "lost at sea")
+  expect tab.count(css(".welcome [role=alert]")) == 0
+  tab.store(:local, "office", damaged)
   tab.reload()
   expect tab.is_visible("Choose an island for your first office.")
+  expect tab.has_text(css(".welcome [role=alert]"), "Your saved game couldn't be read")
+
+  tab.click("Conch Key")
+  tab.click("Open your office here")
+  expect tab.stored(:local, "office.unread") == damaged
 }
 
 test "pressing things at random breaks nothing" {
