@@ -19,6 +19,7 @@ pub live can_undo = @office.is_selling and @history.can_undo()
 live saved = storage.slot("office", Office(first_seed), on.outside_change: forget_history())
 
 pub live office = @saved.value
+pub live is_save_unreadable = @saved.is_unreadable
 
 // The seed is a value of its own, so that the world is only made again when that changes.
 live seed = @office.seed

@@ -29,9 +29,13 @@ pub view Stage() {
 view Welcome() {
   <section class="map-card welcome">
     <h2>"One storm can take a whole street."</h2>
-    <p>
-      "You have {dollars(starting_cash)} and {season_count} hurricane seasons to grow an insurance office. Leave one dollar of a claim unpaid, and it closes for good."
-    </p>
+    if game.is_save_unreadable {
+      <p class="danger" role="alert">"Your saved game couldn't be read, so this is a new one."</p>
+    } else {
+      <p>
+        "You have {dollars(starting_cash)} and {season_count} hurricane seasons to grow an insurance office. Leave one dollar of a claim unpaid, and it closes for good."
+      </p>
+    }
     <p>
       "Each line on the sea is a storm from the past century. Where they crowd together, people pay more, and claim more."
     </p>
