@@ -8,6 +8,9 @@ pub table Grade | letter: Str | strength: Int {
   c             | "C"         | 1
 }
 
+// The claims about a household's needs rely on this order.
+claim Grade.a.strength > Grade.b.strength > Grade.c.strength
+
 pub table Insurer | title: Str {
   crown           | "Crown & Anchor"
   harbor          | "Harbor Mutual"

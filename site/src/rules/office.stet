@@ -47,6 +47,9 @@ pub type Office {
     == starting_cash
       + @ledger.sum(it => it.premiums - it.backup - it.building - it.claims.office)
       - @building
+  // Only closing a season writes in the ledger, or changes an office that has stopped selling.
+  claim every pub method except [record] { identical(@ledger, old @ledger) }
+  claim every pub method except [record] { old @is_selling or identical(self, old self) }
 
 pub Office is Json
 
