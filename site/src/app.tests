@@ -70,6 +70,15 @@ test "if the browser can't save, the player is told, and the storms still count"
   expect tab.texts(css(".standing dd")) == ["2028", "$205,631", "5", "B"]
 }
 
+// A test can't kill its browser, so this looks in the one area that outlasts that.
+test "a season that has started is saved where a crash can't take it back" {
+  var office = overstretched_office()
+  tab = resume(office)
+  skip_the_storms(tab)
+  office.stop_selling()
+  expect tab.stored(:unsent, "office") == json.encode(office)
+}
+
 test "the keys open the help and close a card" {
   tab = open_office()
   tab.press("?")
