@@ -1,5 +1,5 @@
 import json
-import test_tabs { css, open_tab, role }
+import test_tabs { TabStorageArea, css, open_tab, role }
 import ./rules/outcome { play_shrewdly }
 import ./views/steps { figure, open_office, overstretched_office, resume, skip_the_storms }
 
@@ -33,7 +33,7 @@ test "a tab that missed the start of a season can't turn the game back" {
   tab = resume(office)
   tab.click("Conch Key")
   office.stop_selling()
-  tab.store(:local, "office", json.encode(office), is_heard: false)
+  tab.store(:unsent, "office", json.encode(office), is_heard: false)
   tab.click("Drop Nutmeg Lane")
   expect figure(tab, "All claims") == "$38,109"
 }
@@ -43,9 +43,9 @@ test "a tab that missed a whole season catches up, whichever step it tries" {
   tab = open_office()
   if step == "On to 2028" { skip_the_storms(tab) }
   later = json.encode(play_shrewdly(2, 2, 50, seasons: 2))
-  tab.store(:local, "office", later, is_heard: false)
+  tab.store(:unsent, "office", later, is_heard: false)
   tab.click(step)
-  expect tab.stored(:local, "office") == later
+  expect tab.stored(:unsent, "office") == later
   expect figure(tab, "Season 3 of 15") == "2029" and tab.is_disabled("Undo")
 }
 
@@ -79,6 +79,24 @@ test "a season that has started is saved where a crash can't take it back" {
   expect tab.stored(:unsent, "office") == json.encode(office)
 }
 
+test "an earlier version's save goes on, and doesn't come back after a move or a new game" {
+  tab = open_tab("/")
+  tab.store(:local, "office", json.encode(overstretched_office()))
+  tab.reload()
+  expect figure(tab, "Cash") == "$35,120"
+  if each(true, false) {
+    tab.click("Let the storms come")
+    tab.reload()
+    expect figure(tab, "All claims") == "$38,109"
+  }
+
+  tab.click("New game")
+  tab.type(css("dialog input"), "2")
+  tab.click("Start")
+  tab.reload()
+  expect figure(tab, "Cash") == "$200,000"
+}
+
 test "the keys open the help and close a card" {
   tab = open_office()
   tab.press("?")
@@ -106,16 +124,17 @@ test "every screen fits a phone, and the storms bring the map into view" {
 test "a save that can't be read gives a new game, and the player is told" {
   saved = json.encode(overstretched_office())
   damaged = each("lost at sea", Text(saved.first_bytes(60)), saved.replace("35120", "35121"))
+  area = each(TabStorageArea.unsent, TabStorageArea.local)
   tab = open_tab("/")
   expect tab.count(css(".welcome [role=alert]")) == 0
-  tab.store(:local, "office", damaged)
+  tab.store(area, "office", damaged)
   tab.reload()
   expect tab.is_visible("Choose an island for your first office.")
   expect tab.has_text(css(".welcome [role=alert]"), "Your saved game couldn't be read")
 
   tab.click("Conch Key")
   tab.click("Open your office here")
-  expect tab.stored(:local, "office.unread") == damaged
+  expect tab.stored(area, if area == :unsent { "office.unread" } else { "office" }) == damaged
 }
 
 test "pressing things at random breaks nothing" {

@@ -16,10 +16,15 @@ var last_slider: Slider? = none
 
 pub live can_undo = @office.is_selling and @history.can_undo()
 
-live saved = storage.slot("office", Office(first_seed), on.outside_change: forget_history())
+// In any other area, a browser that's killed can lose its last minute, and take back a storm.
+live saved = storage.slot("office", Office(first_seed), area: :unsent, on.outside_change: forget_history())
 
-pub live office = @saved.value
-pub live is_save_unreadable = @saved.is_unreadable
+// Earlier versions of the page saved here. Their game stands until this one saves a move.
+live older_save = storage.slot("office", Office(first_seed))
+live has_saved = @saved.found is not none or @saved.is_unreadable
+
+pub live office = if @has_saved { @saved.value } else { @older_save.value }
+pub live is_save_unreadable = if @has_saved { @saved.is_unreadable } else { @older_save.is_unreadable }
 
 // The seed is a value of its own, so that the world is only made again when that changes.
 live seed = @office.seed
@@ -34,6 +39,7 @@ pub live outcome = outcome_of(@world, @office)
 fn is_out_of_date() -> Bool {
   shown = copy @office
   @saved.read_again()
+  @older_save.read_again()
   @office != shown
 }
 
@@ -66,7 +72,9 @@ fn forget_history() {
 pub fn stop_selling() {
   if is_out_of_date() { return }
   forget_history()
-  @saved.change(it => it.stop_selling())
+  var stopped = copy @office
+  stopped.stop_selling()
+  @saved.set(stopped)
 }
 
 pub fn close_books() {

@@ -66,8 +66,8 @@ test "a new game in the middle of a storm starts clean, in another tab too" {
 test "an ending that was left open can't erase the game that another tab has played since" {
   tab = resume(play_shrewdly(2, 2, 50))
   later = json.encode(play_shrewdly(3, 2, 50, seasons: 5))
-  tab.store(:local, "office", later, is_heard: false)
+  tab.store(:unsent, "office", later, is_heard: false)
   tab.click("Sail for new islands")
-  expect tab.stored(:local, "office") == later
+  expect tab.stored(:unsent, "office") == later
   expect figure(tab, "Season 6 of 15") == "2032"
 }

@@ -84,7 +84,7 @@ test "a typed price is kept whichever press takes its card away, by mouse or by 
     wait(1s)  // Otherwise a tap could count as the second of a pair.
     if is_finger { tab.tap(target) } else { tab.click(target) }
     expect not tab.is_visible("Your price")
-    saved = json.decode<Office>(tab.stored(:local, "office") else panic("the office is open"))
+    saved = json.decode<Office>(tab.stored(:unsent, "office") else panic("the office is open"))
     if saved.prices.get(48) != Dollars(900 + index) { lost.push(target) }
   }
 

@@ -17,7 +17,7 @@ pub fn open_office(island: Str = "Conch Key") -> BrowserTab {
 
 pub fn resume(office: Office) -> BrowserTab {
   tab = open_tab("/")
-  tab.store(:local, "office", json.encode(office))
+  tab.store(:unsent, "office", json.encode(office))
   tab
 }
 

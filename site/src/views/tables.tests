@@ -67,7 +67,7 @@ test "each later season reports its own storms, and the ledger gets the division
   ] {
     var office = play_shrewdly(2, 2, 50, seasons: season)
     sell_shrewdly(edit office, World(2), 2, 50)
-    tab.store(:local, "office", json.encode(office))
+    tab.store(:unsent, "office", json.encode(office))
     skip_the_storms(tab)
     expect tab.texts(css(".storms b:first-child")).join(" ") == names
     expect tab.texts(css(".split-figures dd"))[..3].join(" ") == division
