@@ -17,14 +17,20 @@ var last_slider: Slider? = none
 pub live can_undo = @office.is_selling and @history.can_undo()
 
 // In any other area, a browser that's killed can lose its last minute, and take back a storm.
-live saved = storage.slot("office", Office(first_seed), area: :unsent, on.outside_change: forget_history())
+live saved =
+  storage.slot("office", Office(first_seed), area: :unsent, on.outside_change: forget_history())
 
 // Earlier versions of the page saved here. Their game stands until this one saves a move.
 live older_save = storage.slot("office", Office(first_seed))
 live has_saved = @saved.found is not none or @saved.is_unreadable
 
 pub live office = if @has_saved { @saved.value } else { @older_save.value }
-pub live is_save_unreadable = if @has_saved { @saved.is_unreadable } else { @older_save.is_unreadable }
+
+pub live is_save_unreadable = if @has_saved {
+  @saved.is_unreadable
+} else {
+  @older_save.is_unreadable
+}
 
 // The seed is a value of its own, so that the world is only made again when that changes.
 live seed = @office.seed
