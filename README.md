@@ -8,13 +8,6 @@ It's a web page written in Stet, and drawn on 2D canvases. Stet's pages are expe
     stet test           # the page tests need Chromium
     stet prove
 
-## Questions for the owner
-
-1. **Should a season start if the browser can't save?** Now the page says so and plays on. A reload or a second tab then has the last save, which may be from before a storm, and whichever tab next saves wins. Refusing would make the game unplayable in such a browser.
-2. **Should backup have a least fee?** Cover above your worst sample year is free, and still pays if a real season is worse, which is about one in 500.
-3. **Should a bankruptcy's shortfall be shared?** Now it falls on the claims between the last of your cash and the threshold, so the backer can pay a later household in full while an earlier one gets nothing.
-4. **Should a mistyped price hold up the season?** If a field has `$4,000` in it when you let the storms come, the page says that it isn't valid, and the season starts at the old price.
-
 ## How to play
 
 1. Choose an island, by the century of storm tracks on the sea.
@@ -30,6 +23,7 @@ The game is saved in the browser. A chain's number, under New game, always bring
 - Proved: a season's outcome has exactly the world's storms for the first season that the ledger lacks, whatever was sold. There's no outcome until selling stops, and from then on the office refuses every order.
 - Proved: no handler saves without first asking whether another tab has moved the game on.
 - Only tested: the answer to that, that the page uses its office's own world, and that a reload, Undo or a second tab can't take back a storm while the browser can save. That a save outlasts a killed browser was only tried by hand.
+- A limit: a browser that can't save says so and plays on. A reload or a second tab then has the last save, which may be from before a storm, and whichever tab next saves wins.
 
 **Each household takes the cheapest offer that it can afford and that meets its needs.** Its needs are a largest deductible and a lowest grade of insurer.
 - Proved: at every door, the offer taken is the cheapest of those that fit the budget and both needs. A household goes without only if none fits, and a tie goes to the rival.
@@ -38,13 +32,15 @@ The game is saved in the browser. A chain's number, under New game, always bring
 - Proved: Cover's orders ask the top price of each house where that beats its average claims, and touch no other house.
 - Only tested: the amounts of budgets, average claims, usual quotes and price levels, what branches and shutters cost, and the grade that the office earns.
 
-**Every claim divides into whole dollars paid by you, paid by your backer or left unpaid.**
+**Every claim divides into whole dollars paid by you, paid by your backer or left unpaid.** Claims are paid in the order that the wind struck, and a bankruptcy's shortfall isn't shared. It falls on the claims between the last of your cash and the threshold, so the backer can pay a later household in full while an earlier one gets nothing.
 - Proved: each customer claims once for each storm whose damage is above its deductible, for the difference. Nobody else claims.
 - Proved: claims go storm by storm, then by the moment that the wind struck, and then by house id. The office pays nothing on a claim while an earlier one is short.
 - Proved: the three parts are never negative, and add up to the claim. After each claim, the backer has paid exactly what's above the threshold, the office hasn't paid more than it has, and nobody has gone unpaid while it has a dollar left.
 - Proved: the office's funds are its cash and its customers' premiums, less the backer's fee. There's a backer, at the threshold that the player chose, just when one was chosen and its whole fee is paid. Otherwise nothing is paid.
 - Proved: closing a season adds one entry to the ledger, with that season's premiums, fee and division of claims. The cash always agrees with the ledger. The office goes bankrupt just when a claim is left short, and no other method that a handler may call changes the ledger. A handler can still replace the whole office, as Undo and New game do.
 - Only tested: the wind that a house feels, the moment that it strikes, how much damage it does, and the size of the backer's fee. The proofs above take those as they're given. The report and the ledger get their claims from the same function, `outcome_of`, but that the page draws them rightly is only tested.
+
+**The backer never pays a dollar in a season for which it was paid less than $1,000.** That's its least fee, for each season that the cover is on, even with no customers. A save from before there was a least fee keeps its ledger as it was, and a season that it hasn't closed is settled at today's fee.
 
 It's also proved that the wind is calm in the eye and at its peak in the ring, that calm wind does no damage, that one storm's claim is never more than the house is worth, and that shutters never add damage. The eye spares no house, since the ring passes over it first. The proofs cover calls that return, and don't rule out a panic.
 
@@ -55,10 +51,9 @@ Everything else is only tested: the islands, the sample years and their chart, a
 ## Choices where the brief is silent
 
 - The threshold is on a season's total, and the backer has no upper limit. It pays its part even if you go bankrupt.
-- Claims are paid in the order that the wind struck, so those that go unpaid come after your cash has gone, and before any backer takes over.
 - A house is mended between storms, and its deductible applies to each one. Your offer always has the largest deductible that the household accepts.
 - The 500 sample years are the century on record and 400 more from the same climate. None is a season that you'll play.
-- The backer charges 110% of its average payout over those years, plus 14% of that payout's standard deviation.
+- The backer charges 110% of its average payout over those years, plus 14% of that payout's standard deviation, or its least fee if that's more.
 - Rivals never fail, and don't notice shutters. Their prices rise after damage, and sink after calm seasons.
 
 ## The code
