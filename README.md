@@ -38,9 +38,11 @@ The game is saved in the browser. A chain's number, under New game, always bring
 - Proved: the three parts are never negative, and add up to the claim. After each claim, the backer has paid exactly what's above the threshold, the office hasn't paid more than it has, and nobody has gone unpaid while it has a dollar left.
 - Proved: the office's funds are its cash and its customers' premiums, less the backer's fee. There's a backer, at the threshold that the player chose, just when one was chosen and its whole fee is paid. Otherwise nothing is paid.
 - Proved: closing a season adds one entry to the ledger, with that season's premiums, fee and division of claims. The cash always agrees with the ledger. The office goes bankrupt just when a claim is left short, and no other method that a handler may call changes the ledger. A handler can still replace the whole office, as Undo and New game do.
-- Only tested: the wind that a house feels, the moment that it strikes, how much damage it does, and the size of the backer's fee. The proofs above take those as they're given. The report and the ledger get their claims from the same function, `outcome_of`, but that the page draws them rightly is only tested.
+- Only tested: the wind that a house feels, the moment that it strikes, and how much damage it does. The proofs above take those as they're given. The report and the ledger get their claims from the same function, `outcome_of`, but that the page draws them rightly is only tested.
 
 **The backer never pays a dollar in a season for which it was paid less than $1,000.** That's its least fee, for each season that the cover is on, even with no customers. A save from before there was a least fee keeps its ledger as it was, and a season that it hasn't closed is settled at today's fee.
+- Proved: that holds of each season's outcome, and of each entry that's added to the ledger. The fee is the price of the risk or $1,000, whichever is more.
+- Only tested: the price of the risk, and that the page won't start a season whose fee can't be afforded.
 
 It's also proved that the wind is calm in the eye and at its peak in the ring, that calm wind does no damage, that one storm's claim is never more than the house is worth, and that shutters never add damage. The eye spares no house, since the ring passes over it first. The proofs cover calls that return, and don't rule out a panic.
 

@@ -36,7 +36,7 @@ fn Model.fee(self, customers: [Int]) -> Int {
 
   average = payouts.sum() / 4
   deviation = (payouts.sum(it => (it - average).pow(2)) / 4).isqrt()
-  (110 * average + 14 * deviation).ceil_div(100)
+  max((110 * average + 14 * deviation).ceil_div(100), 1000)
 }
 
 // Returns the season's entry, and each claim's house and division.

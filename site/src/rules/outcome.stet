@@ -174,6 +174,11 @@ pub fn outcome_of(world: World, office: Office) -> Outcome? {
     identical(outcome, Outcome(world, office.ledger.size, its_doors, funds))
   }
 
+  // The backer never pays a dollar in a season for which it was paid less than $1,000.
+  claim if result is some(outcome) and outcome.claims.sum(it => it.split.backer) > 0 {
+    Outlook(world, office, doors_of(world, office)).backup_paid >= 1000
+  }
+
   if office.is_selling or office.is_finished() { return none }
   doors = doors_of(world, office)
   Outcome(world, office.season(), doors, Outlook(world, office, doors).funds)
@@ -204,6 +209,11 @@ pub fn close_season(edit office: Office, world: World) {
   claim if reported is some(shown) {
     office.is_bankrupt() == shown.claims.any(it => it.split.unpaid > 0)
       and (if office.is_bankrupt() { office.cash == 0 })
+  }
+
+  // No new entry has the backer paying for a fee of under $1,000, though an old save's may.
+  claim every added in office.ledger[old office.ledger.size..] {
+    added.claims.backer == 0 or added.backup >= 1000
   }
 
   // No season is closed twice, and the next one's storms aren't in sight.

@@ -11,6 +11,9 @@ import ./world { World }
 const backer_markup = 110
 const backer_swing_charge = 14
 
+// A real season can be worse than every sample year, so no cover is free.
+pub const least_backup_fee = 1000
+
 pub data SampleYear { index: Size, claimed: Dollars = 0, roofs: Size = 0 }
 
 pub data Outlook {
@@ -45,7 +48,7 @@ pub fn Outlook.new(world: World, office: Office, doors: [Door]) -> Outlook {
   }
 
   claim if office.backup_threshold is some(threshold) {
-    result.backup_quote == backup_price(result.years, threshold)
+    result.backup_quote == max(risk_price(result.years, threshold), 1000)
   }
 
   // The page asks this before a season starts, so that nobody counts on a backer that isn't there.
@@ -54,7 +57,8 @@ pub fn Outlook.new(world: World, office: Office, doors: [Door]) -> Outlook {
   customers = doors.filter(door => door.is_customer())
   premiums = customers.sum(door => door.premium())
   years = worst_first(world, customers, 0)
-  backup_quote = office.backup_threshold.map(threshold => backup_price(years, threshold)) else 0
+  backup_quote =
+    office.backup_threshold.map(it => max(risk_price(years, it), least_backup_fee)) else 0
   is_affordable = backup_quote <= office.cash + premiums
   backup_paid = if is_affordable { backup_quote } else { 0 }
   Outlook {
@@ -88,7 +92,7 @@ fn worst_first(world: World, customers: [Door], stagger: Size) -> List<SampleYea
   years
 }
 
-fn backup_price(years: [SampleYear], threshold: Dollars) -> Dollars {
+fn risk_price(years: [SampleYear], threshold: Dollars) -> Dollars {
   payouts = years.map(year => max(year.claimed - threshold, 0))
   average = payouts.sum() / payouts.size
   variance = payouts.sum(payout => (payout - average).pow(2)) / payouts.size

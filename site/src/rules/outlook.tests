@@ -46,9 +46,16 @@ test "the last dollar of cash and premiums buys a backer, and with a dollar less
   expect outlook.backup_quote == 67_125 and outlook.backup_paid == fee and outlook.funds == funds
 }
 
-test "an office with no customers risks nothing and pays nothing" {
+test "the fee is the price of the risk or $1,000, whichever is more, and nothing with no cover" {
+  // Paying $3,000 in one year of four averages $750 with a deviation of $1,299.
+  (threshold, fee) = each((277_000, 825 + 182), (278_000, 1000), (280_000, 1000))
+  expect outlook_after(neighbors + [:set_backup(threshold)]).backup_paid == fee
+  expect outlook_after(neighbors).backup_quote == 0
+}
+
+test "an office with no customers risks nothing and pays only the least fee" {
   outlook = outlook_after([:set_backup(0)])
-  expect outlook.backup_quote == 0 and outlook.average_profit() == 0
+  expect outlook.backup_quote == 1000 and outlook.average_profit() == -1000
   expect outlook.hundred_year().claimed == 0 and outlook.clustering() is none
 }
 

@@ -1,6 +1,8 @@
 // The rules, as the player needs them. The children are the list of keys.
 import widgets/dialog
 import ../rules/house { shutter_mph }
+import ../rules/money { dollars }
+import ../rules/outlook { least_backup_fee }
 import ../rules/world { sample_year_count, season_count }
 
 pub view Help(on.close, children: view()) {
@@ -19,7 +21,7 @@ pub view Help(on.close, children: view()) {
         "The chart tries your customers against {sample_year_count} years: the century on record, and more from the same climate. It's a guide, and a real season can be worse than all of them."
       </Topic>
       <Topic title="Backup">
-        "A backer pays all of a season's claims above the amount that you choose. It charges more for customers who'd be hit together, so it pays to spread out."
+        "A backer pays all of a season's claims above the amount that you choose. It charges at least {dollars(least_backup_fee)} a season, and more for customers who'd be hit together, so it pays to spread out."
       </Topic>
       <Topic title="Claims">
         "You pay your part in the order that claims come in. Your funds are your cash and premiums, less the backer's fee. If they fall short, you're bankrupt, though the backer still pays its part."

@@ -1,7 +1,5 @@
-import json
 import test_tabs { BrowserTab, css, open_tab, wait }
-import ../rules/office { Office }
-import ./steps { color_at, figure, house_pixel, map, open_office, press_at }
+import ./steps { color_at, figure, house_pixel, map, open_office, press_at, saved_office }
 
 with test_tabs
 
@@ -84,8 +82,7 @@ test "a typed price is kept whichever press takes its card away, by mouse or by 
     wait(1s)  // Otherwise a tap could count as the second of a pair.
     if is_finger { tab.tap(target) } else { tab.click(target) }
     expect not tab.is_visible("Your price")
-    saved = json.decode<Office>(tab.stored(:unsent, "office") else panic("the office is open"))
-    if saved.prices.get(48) != Dollars(900 + index) { lost.push(target) }
+    if saved_office(tab).prices.get(48) != Dollars(900 + index) { lost.push(target) }
   }
 
   expect lost == []

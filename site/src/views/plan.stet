@@ -2,6 +2,7 @@
 import ../game
 import ../playback
 import ../rules/money { Dollars, dollars, signed_dollars }
+import ../rules/outlook { least_backup_fee }
 import ../rules/world { sample_year_count, season_count }
 import ./bad_years { BadYears }
 import ./parts { Figure }
@@ -101,7 +102,12 @@ view Odds() {
     </p>
   } else {
     <p class="danger" role="alert">
-      "You can't afford the backer's fee of {dollars(game.outlook.backup_quote)}. Have it take over later, or go without."
+      "You can't afford the backer's fee of {dollars(game.outlook.backup_quote)}. "
+      if game.outlook.funds.cash >= least_backup_fee {
+        "Have it take over later, or go without."
+      } else {
+        "It never charges less than {dollars(least_backup_fee)}, so go without."
+      }
     </p>
   }
 }

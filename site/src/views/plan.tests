@@ -1,6 +1,9 @@
 import test_tabs { css }
+import ../rules/office { Entry, Office, Order }
+import ../rules/settlement { Split }
+import ../rules/world { World }
 import ./bad_years { bar_color }
-import ./steps { open_office }
+import ./steps { figure, open_office, resume, saved_office, skip_the_storms }
 
 with test_tabs
 
@@ -32,4 +35,69 @@ test "a backer that takes over above the office's funds leaves a gap" {
   expect [200, 260, 315].map(amount => bar_color(tab, 0, amount))
     == ["#f7b733", "#f2555f", "#58c4e6"]
   expect tab.is_visible("You'd go bankrupt in 9 of 500 sample years.")
+}
+
+test "cover above the worst sample year costs the least fee, and no cover costs nothing" {
+  tab = open_office()
+  tab.click("Cover Nutmeg Lane")
+  tab.click("Backup cover")
+  for (stop, threshold, fee) in [
+    ("10", "$250,000", "−$1,732"), ("11", "$300,000", "−$1,000"), ("23", "$3,000,000", "−$1,000"),
+  ] {
+    tab.type("Where the backer takes over", stop)
+    expect tab.texts(css(".threshold")) == [threshold] and figure(tab, "Backer's fee") == fee
+  }
+
+  is_kept = each(true, false)
+  if not is_kept { tab.click("Backup cover") }
+  skip_the_storms(tab)
+  tab.click("On to 2028")
+  expect figure(tab, "Cash") == (if is_kept { "$204,631" } else { "$205,631" })
+}
+
+test "an office with no customers pays the least fee, as the help says" {
+  tab = open_office()
+  tab.click("Backup cover")
+  skip_the_storms(tab)
+  tab.click("On to 2028")
+  expect saved_office(tab).ledger[0].backup == 1000 and figure(tab, "Cash") == "$199,000"
+  tab.click("How to play")
+  expect tab.has_text(css(".help"), "It charges at least $1,000 a season")
+}
+
+// Its first season was played when a backer could be free, and left it this much cash.
+fn office_left_with(cash: Size, orders: [Order]) -> Office {
+  world = World(2)
+  var office = Office(2)
+  for order in [Order.open_branch(3)] + orders { expect office.follow(order, world) }
+  claims = Split { office: office.cash - cash, backer: 500 }
+  office.record(Entry { policies: 1, premiums: 0, backup: 0, building: 0, claims }, :b)
+  office
+}
+
+test "with $999, the season can't start until the backup is switched off" {
+  tab = resume(office_left_with(999, [:set_backup(100_000)]))
+  expect tab.texts(css("[role=alert].danger")) == [
+    "You can't afford the backer's fee of $1,000. It never charges less than $1,000, so go without.",
+  ]
+  expect tab.is_disabled("Let the storms come")
+  tab.click("Backup cover")
+  skip_the_storms(tab)
+  expect figure(tab, "Cash") == "$999"
+}
+
+test "the last $1,000 buys a season's cover, and an old ledger stays as it was" {
+  office = office_left_with(1000, [:set_backup(100_000)])
+  tab = resume(office)
+  skip_the_storms(tab)
+  tab.click("On to 2029")
+  expect figure(tab, "Cash") == "$0" and figure(tab, "Season 3 of 15") == "2029"
+  expect not saved_office(tab).is_bankrupt() and saved_office(tab).ledger[..1] == office.ledger
+}
+
+test "the warning suggests a later takeover only if cash and premiums reach the least fee" {
+  premium = each(499, 500)
+  tab = resume(office_left_with(500, [:set_price(48, premium), :set_backup(0)]))
+  expect tab.has_text(css("[role=alert].danger"), "You can't afford the backer's fee of $6,")
+  expect tab.has_text(css("[role=alert].danger"), "take over later") == (premium == 500)
 }

@@ -21,6 +21,10 @@ pub fn resume(office: Office) -> BrowserTab {
   tab
 }
 
+pub fn saved_office(tab: BrowserTab) -> Office {
+  json.decode<Office>(tab.stored(:unsent, "office") else panic("nothing has been saved"))
+}
+
 // This office has spent its cash down to $35,120, and covers two houses for $500 each. The first
 // season's storm Conrad brings their claims of $24,384 and then $13,725.
 pub fn overstretched_office(more_orders: [Order] = []) -> Office {
