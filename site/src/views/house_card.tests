@@ -1,12 +1,9 @@
 import test_tabs { BrowserTab, css, open_tab, wait }
-import ./steps { color_at, figure, house_pixel, map, open_office, press_at, saved_office }
+import ./steps {
+  color_at, figure, house_pixel, map, name_price, open_office, press_at, saved_office,
+}
 
 with test_tabs
-
-fn name_price(tab: BrowserTab, price: Str) {
-  tab.type("Your price", price)
-  tab.press("enter")
-}
 
 test "a press on a house shows its needs, and why it chose its insurer" {
   tab = open_tab("/")

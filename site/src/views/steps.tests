@@ -38,6 +38,11 @@ pub fn overstretched_office(more_orders: [Order] = []) -> Office {
   office
 }
 
+pub fn name_price(tab: BrowserTab, price: Str) {
+  tab.type("Your price", price)
+  tab.press("enter")
+}
+
 pub fn skip_the_storms(tab: BrowserTab) {
   tab.click("Let the storms come")
   tab.click("Skip to the end")
