@@ -1,6 +1,8 @@
 // No season starts at a price that the player didn't mean.
-import test_tabs { BrowserTab, css }
-import ./steps { figure, name_price, open_office, skip_the_storms }
+import test_tabs { BrowserTab, css, open_tab, wait }
+import ./steps {
+  figure, house_pixel, map, name_price, open_office, press_at, saved_office, skip_the_storms,
+}
 
 with test_tabs
 
@@ -67,4 +69,134 @@ test "closing the card drops a mistyped price, and the old one stands" {
   tab.type(field, "lots")
   tab.click("Close")
   expect play_season(tab) == ["+$900", "$13,725", "$187,175"]
+}
+
+fn expect_season_at(tab: BrowserTab, price: Int?) {
+  expect not tab.is_visible(message)
+  tab.click(start)
+  office = saved_office(tab)
+  expect not office.is_selling and office.prices.get(48).map(it => Int(it)) == price
+}
+
+fn expect_no_season(tab: BrowserTab) {
+  tab.click(start)
+  expect saved_office(tab).is_selling and tab.is_visible(message)
+}
+
+table Typed | shown: Str | price: Int? | is_valid: Bool {
+  cents     | "12.50"    | none        | false
+  word      | "lots"     | none        | false
+  blank     | ""         | none        | true
+  plain     | "900"      | 900         | true
+  top       | "$5,179"   | 5179        | true
+}
+
+type Step =
+  | write(Typed)
+  | ask_top
+  | slide
+  | reopen_card
+  | visit_ledger
+  | press_same_house
+  | switch_backup
+
+type Steps = List<Step> where it.size <= 5
+
+test "a season starts at the price that the field shows, or not at all" (
+  first: Typed,
+  steps: Steps,
+) {
+  set_time_limit(300s)
+  tab = asking_900()
+  var price: Int? = 900, mistake: Str? = none
+  for step in [Step.write(first)] + steps {
+    match step {
+      :write(typed) => {
+        tab.press_in(field, "enter")  // This settles the last text, and leaves the new one open.
+        tab.type(field, typed.shown)
+      }
+      :ask_top => tab.click("Ask top price, $5,179")
+      :slide => for stop in ["2000", "3000"] { tab.type("Slide your price", stop) }
+      :reopen_card => for target in ["All of Conch Key", "1 Nutmeg Lane"] { tab.click(target) }
+      :visit_ledger => for target in ["Ledger", "Map"] { tab.click(target) }
+      :press_same_house => press_at(tab, map, house_pixel(tab, 48))
+      :switch_backup => tab.click("Backup cover")
+    }
+
+    (price, mistake) = match step {
+      :write(typed) => if typed.is_valid { (typed.price, none) } else { (price, typed.shown) }
+      :ask_top => (5179, none)
+      :slide => (3000, none)
+      :reopen_card | :visit_ledger => (price, none)
+      :press_same_house | :switch_backup => (price, mistake)
+    }
+  }
+
+  if mistake is some(text) {
+    expect_no_season(tab)
+    expect tab.value(field) == text
+    tab.click("Close")
+  }
+
+  expect_season_at(tab, price)
+}
+
+test "neither mouse, finger nor keys start the season, and each brings the field into view" {
+  set_time_limit(120s)
+  (width, height) = each((1280, 800), (1000, 541), (390, 800), (320, 568), (932, 430), (568, 320))
+  tab = asking_900()
+  tab.resize(width, height)
+  tab.type(field, "12.50")
+  for way in ["finger", "mouse", "enter", "space"] {
+    match way {
+      "finger" => tab.tap(start)
+      "mouse" => tab.double_click(start)
+      else => tab.press_in(start, way)
+    }
+
+    expect saved_office(tab).is_selling and tab.is_visible(message)
+    for target in [field, css(".pricing p", text: message)] {
+      box = tab.bounding_box(target)
+      expect 0.0 <= box.y and box.y + box.height <= F64(height)
+      expect not box.overlaps(tab.bounding_box(css(".desk > footer")))
+    }
+
+    // On a phone, these leave the field below the window or above it.
+    tab.focus(if way == "mouse" { "New game" } else { "Backup cover" })
+  }
+}
+
+test "each other way of setting the house's price replaces the text, even at the same price" {
+  set_time_limit(120s)
+  (target, price, shown) = each(
+    ("Ask top price, $5,179", some(5179), "5179"),
+    ("Withdraw", none, ""),
+    ("Undo", some(900), "900"),
+  )
+  tab = asking_900()
+  tab.click("Ask top price, $5,179")
+  tab.type(field, "lots")
+  tab.click(target)
+  expect tab.value(field) == shown
+  expect_season_at(tab, price)
+}
+
+test "another tab replaces the text by pricing that house, and no other" {
+  first = asking_900()
+  first.type(field, "lots")
+  second = open_tab("/")
+  second.click("Conch Key")
+  second.click("Cover Skiff Street")
+  expect first.value(field) == "lots" and first.is_visible(message)
+  second.click("Cover Nutmeg Lane")
+  expect first.value(field) == "5179"
+  expect_season_at(first, 5179)
+}
+
+test "Escape and a reload drop the text too" {
+  tab = asking_900()
+  tab.type(field, "lots")
+  expect_no_season(tab)
+  if each(true, false) { tab.press("escape") } else { tab.reload() }
+  expect_season_at(tab, 900)
 }
