@@ -25,6 +25,10 @@ The game is saved in the browser. A chain's number, under New game, always bring
 - Only tested: the answer to that, that the page uses its office's own world, and that a reload, Undo or a second tab can't take back a storm while the browser can save. That a save outlasts a killed browser was only tried by hand.
 - A limit: a browser that can't save says so and plays on. A reload or a second tab then has the last save, which may be from before a storm, and whichever tab next saves wins.
 
+**No season starts while the price field shows something that the office can't take as a price.** A price is a whole number of dollars, which may begin with one dollar sign and have commas as the page writes them, in any browser's language. An empty field withdraws the offer. Anything else changes no price, and the card says so for as long as it's there. Asking for the storms then goes to the field. Setting or withdrawing that house's price in another way replaces the text, and leaving the card drops it.
+- Proved: no handler stops the selling without first finding that the field in its own tab isn't mistyped.
+- Only tested: which text is a price and which is mistyped, that a season starts at the price that was typed, and what the card shows.
+
 **Each household takes the cheapest offer that it can afford and that meets its needs.** Its needs are a largest deductible and a lowest grade of insurer.
 - Proved: at every door, the offer taken is the cheapest of those that fit the budget and both needs. A household goes without only if none fits, and a tie goes to the rival.
 - Proved: those offers are the rivals' quotes at this season's price level, and the office's at the price that was asked. The top price wins the house, and a dollar more doesn't.

@@ -8,6 +8,7 @@ import ./rules/outcome { close_season }
 import ./selection
 import ./views/ending { Ending }
 import ./views/help { Help }
+import ./views/house_card
 import ./views/households { Households }
 import ./views/ledger { Ledger }
 import ./views/plan { Plan }
@@ -20,6 +21,9 @@ claim never uses Office.record except [close_season]
 
 // Nor can one save without first finding that this tab shows the latest game.
 claim before Storage.set(_, _, _) { game.is_out_of_date returned false }
+
+// Nor can one start a season without first finding that no mistyped price is on show.
+claim before Office.stop_selling(_) { house_card.is_price_mistyped returned false }
 
 type Command = undo | close_card | help
 

@@ -1,9 +1,12 @@
 // A house's card, where the player names a price and sees which offer the household takes.
+import browser
 import icons { Icon }
+import page
 import ../game
 import ../rules/door { Door }
 import ../rules/market { Grade, Offer }
 import ../rules/money { Dollars, dollars }
+import ../rules/price_text { read_price }
 import ../selection
 import ./parts { Card, Figure }
 
@@ -64,21 +67,58 @@ view OfferLine(door: Door, offer: Offer) {
   </li>
 }
 
+// This asks the field itself, so text that has gone with its card can't hold up a season.
+pub fn is_price_mistyped() -> Bool {
+  page.exists("input#price") and read_price(document.element("input#price").value) == :mistyped
+}
+
+pub fn go_to_price() {
+  Window.focus("price")
+
+  // If the text were selected, a second press of Space would replace it.
+  Window.place_caret("price", document.element("input#price").value)
+  Window.scroll_into_view("pricing")
+}
+
+fn field_text(price: Dollars?) -> Text { price.map(it => "{it}") else "" }
+
 view Pricing(door: Door) {
   live asking = door.asking_price()
+  var typed = field_text(door.asking_price())
+  live is_mistyped = read_price(@typed) == :mistyped
+
+  task follow_price {
+    restart on @asking
+
+    show_price()
+  }
+
+  // Text that already means the office's price stays as the player spelled it.
+  fn show_price() {
+    text = field_text(game.doors.get(door.house.id)?.asking_price())
+    if read_price(@typed) != read_price(text) { @typed = text }
+  }
 
   fn ask(price: Dollars?) {
     id = door.house.id
     game.give([if price is some(premium) { :set_price(id, premium) } else { :withdraw(id) }])
+    show_price()  // The task won't if the price hasn't changed.
   }
 
-  <div class="pricing">
+  <div id="pricing" class="pricing">
     <input
+      id="price"
       aria-label="Your price"
+      aria-invalid={@is_mistyped}
+      aria-describedby="price-problem"
       placeholder="Your price"
       inputmode="numeric"
-      value={@asking}
-      on.change={ask(value)}
+      value={edit @typed}
+      on.change={match read_price(@typed) {
+        :price(price) => ask(price)
+        :blank => ask(none)
+        :mistyped => return
+      }}
     />
     <input
       type="range"
@@ -88,6 +128,9 @@ view Pricing(door: Door) {
       value={@asking else 0}
       on.input={game.give([:set_price(door.house.id, value)], slider: :price(door.house.id))}
     />
+    <p id="price-problem" class="problem danger" aria-live="polite">
+      if @is_mistyped { "Give a whole number of dollars, such as $4,000." }
+    </p>
     <button disabled={@asking is none} on.click={ask(none)}>"Withdraw"</button>
     if door.top_price() is some(top) {
       <button class.primary={top > door.average_claims and @asking != top} on.click={ask(top)}>

@@ -5,6 +5,7 @@ import ../rules/money { Dollars, dollars, signed_dollars }
 import ../rules/outlook { least_backup_fee }
 import ../rules/world { sample_year_count, season_count }
 import ./bad_years { BadYears }
+import ./house_card { go_to_price, is_price_mistyped }
 import ./parts { Figure }
 
 // The amounts that the slider stops at. They spread out, to suit an office of any size.
@@ -15,6 +16,16 @@ const thresholds: List<Dollars> = [
 
 const first_threshold = 100_000
 
+fn let_storms_come() {
+  if is_price_mistyped() {
+    go_to_price()
+    return
+  }
+
+  playback.start_season()
+  Window.scroll_into_view("top-bar")  // On a phone, the map may be out of sight.
+}
+
 pub view Plan() {
   <BadYears/>
   <Backup/>
@@ -24,10 +35,7 @@ pub view Plan() {
     <button
       class="step primary"
       disabled={game.office.branches.is_empty() or not game.outlook.can_afford_backup()}
-      on.click={
-        playback.start_season()
-        Window.scroll_into_view("top-bar")  // On a phone, the map may be out of sight.
-      }
+      on.click={let_storms_come()}
     >
       "Let the storms come"
     </button>

@@ -1,5 +1,6 @@
 // No season starts at a price that the player didn't mean.
-import test_tabs { BrowserTab, css, open_tab, wait }
+import random
+import test_tabs { BrowserTab, css, open_tab }
 import ./steps {
   figure, house_pixel, map, name_price, open_office, press_at, saved_office, skip_the_storms,
 }
@@ -100,16 +101,25 @@ type Step =
   | press_same_house
   | switch_backup
 
-type Steps = List<Step> where it.size <= 5
+// Every kind of step comes once, in any order, and after some typing. A browser is too slow to try
+// the hundreds of runs that a test's parameters would bring.
+fn drawn_steps(seed: u8) -> List<Step> {
+  var rng = random.new(seed)
+  var kinds: List<Step> = [
+    :ask_top, :slide, :reopen_card, :visit_ledger, :press_same_house, :switch_backup,
+  ]
+  rng.shuffle(edit kinds)
+  kinds.flat_map(kind => [Step.write(Typed.all[rng.below(Typed.all.size)]), kind])
+}
 
-test "a season starts at the price that the field shows, or not at all" (
-  first: Typed,
-  steps: Steps,
-) {
-  set_time_limit(300s)
+test "a season starts at the price that the field shows, or not at all" {
+  set_time_limit(120s)
+  seed = each(0..10)
   tab = asking_900()
   var price: Int? = 900, mistake: Str? = none
-  for step in [Step.write(first)] + steps {
+  var steps = drawn_steps(u8(seed))
+  if Typed.all.get(seed) is some(last) { steps.push(:write(last)) }
+  for step in steps {
     match step {
       :write(typed) => {
         tab.press_in(field, "enter")  // This settles the last text, and leaves the new one open.
@@ -130,14 +140,15 @@ test "a season starts at the price that the field shows, or not at all" (
       :reopen_card | :visit_ledger => (price, none)
       :press_same_house | :switch_backup => (price, mistake)
     }
+
+    expect tab.is_visible(message) == (mistake is not none)
+    if mistake is some(text) {
+      expect_no_season(tab)
+      expect tab.value(field) == text
+    }
   }
 
-  if mistake is some(text) {
-    expect_no_season(tab)
-    expect tab.value(field) == text
-    tab.click("Close")
-  }
-
+  if mistake is not none { tab.click("Close") }
   expect_season_at(tab, price)
 }
 
