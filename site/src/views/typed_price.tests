@@ -1,6 +1,8 @@
 // No season starts at a price that the player didn't mean.
+import json
 import random
 import test_tabs { BrowserTab, css, open_tab }
+import ../rules/world { World }
 import ./steps {
   figure, house_pixel, map, name_price, open_office, press_at, saved_office, skip_the_storms,
 }
@@ -210,4 +212,15 @@ test "Escape and a reload drop the text too" {
   expect_no_season(tab)
   if each(true, false) { tab.press("escape") } else { tab.reload() }
   expect_season_at(tab, 900)
+}
+
+test "a price that's typed in a tab that has slept isn't lost as the tab catches up" {
+  tab = asking_900()
+  tab.focus("Close")
+  var later = saved_office(tab)
+  later.follow(:set_price(49, 500), World(2))
+  tab.store(:unsent, "office", json.encode(later), is_heard: false)
+  tab.type(field, "$4,000")
+  expect_season_at(tab, 4000)
+  expect saved_office(tab).prices.get(49) == 500
 }
