@@ -49,6 +49,8 @@ fn is_out_of_date() -> Bool {
   @office != shown
 }
 
+pub fn catch_up() { _ = is_out_of_date() }
+
 // Gives the office some orders, of which it skips any that it has to refuse. A run of orders from
 // one `slider` is undone as a single step.
 pub fn give(orders: [Order], slider: Slider? = none) {

@@ -114,6 +114,8 @@ view Pricing(door: Door) {
       placeholder="Your price"
       inputmode="numeric"
       value={edit @typed}
+      // Catching up later would drop the price, in the very press that may start the season.
+      on.focus={game.catch_up()}
       on.change={match read_price(@typed) {
         :price(price) => ask(price)
         :blank => ask(none)
