@@ -1,5 +1,7 @@
 import test_tabs { becomes_true, css, open_tab, wait }
-import ../rules/office { Order }
+import ../rules/office { Office, Order }
+import ../rules/outcome { close_season }
+import ../rules/world { Seed, World }
 import ./steps {
   color_at, figure, house_pixel, map, open_office, overstretched_office, resume, skip_the_storms,
 }
@@ -26,6 +28,45 @@ test "storms arrive one by one, and the cash falls only as their claims come in"
   expect tab.texts(css(".result dd")) == ["+$19,356", "$0", "−$13,725", "+$5,631"]
   tab.click("On to 2028")
   expect tab.texts(css(".standing dd")) == ["2028", "$205,631", "5", "B"]
+}
+
+// This office sells nothing until `season`, and then asks $100 of one house.
+fn late_starter(seed: Seed, season: Size, house: Size) -> Office {
+  world = World(seed)
+  var office = Office(seed)
+  office.follow(:open_branch(world.households[house].house.island), world)
+  for _ in 0..season {
+    office.stop_selling()
+    close_season(edit office, world)
+  }
+
+  office.follow(:set_price(house, 100), world)
+  office
+}
+
+test "a storm that strikes early in its track is on the map before its claim" {
+  set_time_limit(120s)
+  tab = resume(late_starter(34, 13, 45))
+  tab.set_frame_rate(4)
+  tab.click("Let the storms come")
+  expect becomes_true(30s, () => tab.is_visible("Dexter"))
+  expect figure(tab, "All claims") == "$0"
+
+  expect becomes_true(5s, () => figure(tab, "All claims") == "$5,174")
+  expect tab.count(css(".storms li")) == 4 and tab.has_text(css(".claims-table"), "5 Surf Road")
+  tab.click("Skip to the end")
+  tab.click("On to 2041")
+  expect figure(tab, "Cash") == "$194,926"
+}
+
+// This is the earliest that any claim can strike on the first 12,000 chains.
+test "a season's first storm is on the map before its claim too" {
+  tab = resume(late_starter(10_780, 4, 56))
+  tab.set_frame_rate(4)
+  tab.click("Let the storms come")
+  expect figure(tab, "All claims") == "$0"
+  expect becomes_true(5s, () => figure(tab, "All claims") != "$0")
+  expect tab.count(css(".storms li")) == 1
 }
 
 test "a reload is no escape from a storm, and nothing can be changed once it's in sight" {
