@@ -2,16 +2,11 @@
 // skipping or reloading changes nothing but what the player sees.
 import ./game
 import ./rules/outcome { Claim, total_of }
+import ./rules/showing { Showing }
 import ./rules/storm { Storm }
 import ./selection
 
-// A storm is shown for this part of its track.
-pub const first_progress = 0.17
-pub const last_progress = 0.85
-
-// How much of its track a storm covers in a second. It lingers near land, where it matters.
-const speed_at_sea = 0.34
-const speed_near_land = 0.09
+// A storm lingers while it's this near an island.
 const near_land = 210.0
 
 pub data Position { storm: Size, progress: F64 }
@@ -45,12 +40,18 @@ fn claims_until(now: Position?) -> List<Claim> {
   outcome.claims.filter(it => (it.loss.storm, it.loss.moment) <= (here.storm, here.progress))
 }
 
+pub fn showing_of(storm: Size) -> Showing {
+  Showing(claims_until(none).filter(it => it.loss.storm == storm).map(it => it.loss.moment))
+}
+
+fn entrance_of(storm: Size) -> Position { Position { storm, progress: showing_of(storm).start } }
+
 pub fn start_season() {
   if not game.office.is_selling or not game.outlook.can_afford_backup() { return }
   selection.choose(none)
   game.stop_selling()
   if Window.matches_media("(prefers-reduced-motion: reduce)") { return }
-  @position = Position { storm: 0, progress: first_progress }
+  @position = entrance_of(0)
 }
 
 pub fn skip() { @position = none }
@@ -61,9 +62,7 @@ task play {
   var last_frame = await Window.next_frame()
   loop {
     now = await Window.next_frame()
-
-    // A hidden tab gets no frames, so a long gap counts as a short one.
-    @position = position_after(min(now - last_frame, 250.0) / 1000.0)
+    @position = position_after((now - last_frame) / 1000.0)
     last_frame = now
   }
 }
@@ -73,8 +72,8 @@ fn position_after(seconds: F64) -> Position? {
   storms = (try game.outcome).storms
   center = (try storms.get(here.storm)).center_at(here.progress)
   is_near_land = game.world.islands.any(island => island.center.distance_to(center) < near_land)
-  progress = here.progress + seconds * (if is_near_land { speed_near_land } else { speed_at_sea })
-  if progress < last_progress { return Position { ..here, progress } }
+  next = showing_of(here.storm).advance(here.progress, seconds, is_near_land)
+  if next is some(progress) { return Position { ..here, progress } }
   if here.storm + 1 == storms.size { return none }
-  Position { storm: here.storm + 1, progress: first_progress }
+  entrance_of(here.storm + 1)
 }

@@ -8,9 +8,6 @@ import ../paint/tracks
 import ../playback
 import ../selection { Selection }
 
-// A storm fades in and out over this much of its track.
-const fade = 0.06
-
 pub fn paint_scene(pen: Pen, hovered: Selection?) {
   terrain.paint_sea(pen)
   for island in game.world.islands { terrain.paint_shallows(pen, island) }
@@ -47,8 +44,7 @@ fn paint_aftermath(pen: Pen) {
 fn paint_weather(pen: Pen) {
   here = playback.position else return
   storm = playback.arrived_storms.last() else return
-  from_an_end = min(here.progress - playback.first_progress, playback.last_progress - here.progress)
-  paint_hurricane(pen, storm, here.progress, min(from_an_end / fade, 1.0))
+  paint_hurricane(pen, storm, here.progress, playback.showing_of(here.storm).opacity(here.progress))
 }
 
 // With a place chosen, only the storms that struck it are shown.
