@@ -48,6 +48,10 @@ The game is saved in the browser. A chain's number, under New game, always bring
 - Proved: that holds of each season's outcome, and of each entry that's added to the ledger. The fee is the price of the risk or $1,000, whichever is more.
 - Only tested: the price of the risk, and that the page won't start a season whose fee can't be afforded.
 
+**Every storm is on show before its first claim strikes, and until its last has,** unless the player skips ahead, reloads or has asked for less motion.
+- Proved: the part of a track that's shown has room, on each side of each claim's moment, for the storm's fade and for the longest step between two frames.
+- Only tested: that the page passes it that storm's claims, and moves and fades the storm by it.
+
 It's also proved that the wind is calm in the eye and at its peak in the ring, that calm wind does no damage, that one storm's claim is never more than the house is worth, and that shutters never add damage. The eye spares no house, since the ring passes over it first. The proofs cover calls that return, and don't rule out a panic.
 
 One rule is checked at run time: a save whose cash doesn't agree with its ledger is refused as it's read. The player is told, and gets a new game. Nothing checks that a save was reached by fair play.

@@ -15,6 +15,9 @@ const speed_near_land = 0.09
 const longest_frame = 0.25
 const longest_step = longest_frame * speed_at_sea
 
+// A storm is on show for this far on each side of a claim, even beyond the ends of its track.
+const margin = 0.15
+
 pub type Showing { pub readonly start: F64, end: F64 }
 
 // `moments` are when the storm's claims strike.
@@ -26,7 +29,18 @@ pub fn Showing.new(moments: [F64]) -> Showing {
     }
   }
 
-  Showing { start: usual_start, end: usual_end }
+  var start = usual_start, end = usual_end
+  for index, moment in moments {
+    invariant start <= usual_start and end >= usual_end
+    invariant every earlier in moments[..index] {
+      if 0.0 <= earlier <= 1.0 { start <= earlier - margin and earlier + margin <= end }
+    }
+
+    if moment - margin < start { start = moment - margin }
+    if moment + margin > end { end = moment + margin }
+  }
+
+  Showing { start, end }
 }
 
 pub fn Showing.opacity(self, progress: F64) -> F64 {

@@ -33,7 +33,7 @@ fn paint_aftermath(pen: Pen) {
       1.0
     }
 
-    tracks.paint_swath(pen, storm, progress)
+    if progress >= 0.0 { tracks.paint_swath(pen, storm, progress) }
   }
 
   for filed in playback.claims {
