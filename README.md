@@ -25,7 +25,7 @@ The game is saved in the browser. A chain's number, under New game, always bring
 - Only tested: the answer to that, that the page uses its office's own world, and that a reload, Undo or a second tab can't take back a storm while the browser can save. That a save outlasts a killed browser was only tried by hand.
 - A limit: a browser that can't save says so and plays on. A reload or a second tab then has the last save, which may be from before a storm, and whichever tab next saves wins.
 
-**No season starts while the price field shows something that the office can't take as a price.** A price is a whole number of dollars, which may begin with one dollar sign and have commas as the page writes them, in any browser's language. An empty field withdraws the offer. Anything else changes no price, and the card says so for as long as it's there. Asking for the storms then goes to the field. Setting or withdrawing that house's price in another way replaces the text, and leaving the card drops it.
+**No season starts while the price field shows something that the office can't take as a price.** A price is a whole number of dollars, which may begin with one dollar sign and have commas as the page writes them, in any browser's language. An empty field withdraws the offer. Anything else changes no price, and the card says so for as long as it's there. Asking for the storms then brings the field into view, with the focus. Setting or withdrawing that house's price in another way replaces the text, and leaving the card drops it.
 - Proved: no handler stops the selling without first finding that the field in its own tab isn't mistyped.
 - Only tested: which text is a price and which is mistyped, that a season starts at the price that was typed, and what the card shows.
 
@@ -44,7 +44,7 @@ The game is saved in the browser. A chain's number, under New game, always bring
 - Proved: closing a season adds one entry to the ledger, with that season's premiums, fee and division of claims. The cash always agrees with the ledger. The office goes bankrupt just when a claim is left short, and no other method that a handler may call changes the ledger. A handler can still replace the whole office, as Undo and New game do.
 - Only tested: the wind that a house feels, the moment that it strikes, and how much damage it does. The proofs above take those as they're given. The report and the ledger get their claims from the same function, `outcome_of`, but that the page draws them rightly is only tested.
 
-**The backer never pays a dollar in a season for which it was paid less than $1,000.** That's its least fee, for each season that the cover is on, even with no customers. A save from before there was a least fee keeps its ledger as it was, and a season that it hasn't closed is settled at today's fee.
+**The backer never pays a dollar in a season for which it was paid less than $1,000.** That's its least fee, for each season that the cover is on, even with no customers. A save from before there was a least fee keeps its ledger as it was, and a season that it hasn't closed is settled at today's fee, or with no backer if the office can't pay that.
 - Proved: that holds of each season's outcome, and of each entry that's added to the ledger. The fee is the price of the risk or $1,000, whichever is more.
 - Only tested: the price of the risk, and that the page won't start a season whose fee can't be afforded.
 
