@@ -12,7 +12,7 @@ It's a web page written in Stet, and drawn on 2D canvases. Stet's pages are expe
 
 1. Choose an island, by the century of storm tracks on the sea.
 2. Choose a house and name a price, or cover a street at its top prices. Shutters lessen a house's claims for good.
-3. Watch the chart of your worst sample years, where red is bankruptcy. Press a bar to see its storms on the map. Buy backup cover, or spread out to other islands.
+3. Watch the chart of your worst sample years, where red is bankruptcy. Press a bar to see its storms on the map. Buy backup cover, or spread out to other islands. Each card says what a roof or a street would add to the risk.
 4. Let the storms come.
 
 The game is saved in the browser. A chain's number, under New game, always brings the same islands and storms. Press `?` for the rules and the keys.
@@ -36,13 +36,23 @@ The game is saved in the browser. A chain's number, under New game, always bring
 - Proved: Cover's orders ask the top price of each house where that beats its average claims, and touch no other house.
 - Only tested: the amounts of budgets, average claims, usual quotes and price levels, what branches and shutters cost, and the grade that the office earns.
 
-**Every claim divides into whole dollars paid by you, paid by your backer or left unpaid.** Claims are paid in the order that the wind struck, and a bankruptcy's shortfall isn't shared. It falls on the claims between the last of your cash and the threshold, so the backer can pay a later household in full while an earlier one gets nothing.
+**Every claim divides into whole dollars paid by you, paid by your backer or left unpaid.** Claims are paid in the order that the wind struck, and a bankruptcy's shortfall isn't shared. You owe the season's claims up to the threshold, the backer pays the next ones up to its limit, and you owe all the rest. One claim may cross both lines. The backer pays its part even if you go bankrupt, so it can pay a later household in full while an earlier one gets nothing.
 - Proved: each customer claims once for each storm whose damage is above its deductible, for the difference. Nobody else claims.
 - Proved: claims go storm by storm, then by the moment that the wind struck, and then by house id. The office pays nothing on a claim while an earlier one is short.
 - Proved: the three parts are never negative, and add up to the claim. After each claim, the backer has paid exactly what's above the threshold, the office hasn't paid more than it has, and nobody has gone unpaid while it has a dollar left.
 - Proved: the office's funds are its cash and its customers' premiums, less the backer's fee. There's a backer, at the threshold that the player chose, just when one was chosen and its whole fee is paid. Otherwise nothing is paid.
 - Proved: closing a season adds one entry to the ledger, with that season's premiums, fee and division of claims. The cash always agrees with the ledger. The office goes bankrupt just when a claim is left short, and no other method that a handler may call changes the ledger. A handler can still replace the whole office, as Undo and New game do.
 - Only tested: the wind that a house feels, the moment that it strikes, and how much damage it does. The proofs above take those as they're given. The report and the ledger get their claims from the same function, `outcome_of`, but that the page draws them rightly is only tested.
+
+**No season starts with a larger limit than the office's grade allows.** The limit is the most that the backer pays in a season. It goes in steps of $50,000, from $50,000 up to $400,000 at grade A, $250,000 at B and $100,000 at C. Switching the cover on starts at the most allowed. The limit then stands from season to season, is cut to fit a lower grade, and never rises by itself.
+
+**The backer's rate follows from the ledger alone.** It begins at 100%. After a season in which the backer paid more than that season's fee, it rises by 25 points, to at most 175%. After any other, with or without cover, it falls by 10, to at least 100%. The fee is the price of the risk times the rate, rounded up, or the least fee if that's more.
+
+**A save from before there were limits keeps its islands, storms, cash and ledger.** If its storms are in sight, that season is settled as it was sold: with no limit, at 100%. Once it's on sale, any cover starts at the most that its grade allows, and its rate is what its whole ledger has earned.
+
+**What Cover or Drop foretells is what the desk shows once it's pressed.** That's the number of bankrupt years, or that the fee couldn't be afforded. A button that would change nothing shows nothing.
+
+**What a roof adds to a 1-in-100 year** is all the claims of that year with the household as a customer, less those of the 1-in-100 year without it. The two may be different years.
 
 **The backer never pays a dollar in a season for which it was paid less than $1,000.** That's its least fee, for each season that the cover is on, even with no customers. A save from before there was a least fee keeps its ledger as it was, and a season that it hasn't closed is settled at today's fee, or with no backer if the office can't pay that.
 - Proved: that holds of each season's outcome, and of each entry that's added to the ledger. The fee is the price of the risk or $1,000, whichever is more.
@@ -60,10 +70,10 @@ Everything else is only tested: the islands, the sample years and their chart, a
 
 ## Choices where the brief is silent
 
-- The threshold is on a season's total, and the backer has no upper limit. It pays its part even if you go bankrupt.
+- The threshold and the limit are on a season's total.
 - A house is mended between storms, and its deductible applies to each one. Your offer always has the largest deductible that the household accepts.
 - The 500 sample years are the century on record and 400 more from the same climate. None is a season that you'll play.
-- The backer charges 110% of its average payout over those years, plus 14% of that payout's standard deviation, or its least fee if that's more.
+- The price of the risk is 110% of the backer's average payout over those years, within its limit, plus 14% of that payout's standard deviation.
 - Rivals never fail, and don't notice shutters. Their prices rise after damage, and sink after calm seasons.
 
 ## The code
