@@ -2,7 +2,7 @@
 import json { Json }
 import ./market { Grade }
 import ./money { Dollars }
-import ./settlement { Split }
+import ./settlement { Backing, Split }
 import ./world { Seed, World, season_count }
 
 pub const starting_cash = 200_000
@@ -68,6 +68,11 @@ pub fn Office.season(self) -> Size {
 }
 
 pub fn Office.branch_price(self) -> Dollars { @branches.size * branch_price_step }
+
+// The backup cover that the office wants this season.
+pub fn Office.backing(self) -> Backing? {
+  Backing { threshold: try @backup_threshold, limit: none }
+}
 
 spec fn can_follow(office: Office, order: Order, world: World) -> Bool {
   match order {

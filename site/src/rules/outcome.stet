@@ -3,7 +3,7 @@ import ./door { Door, doors_of }
 import ./money { Dollars }
 import ./office { Entry, Office }
 import ./outlook { Outlook }
-import ./settlement { Funds, Split, add_up, are_paid_from, nobody_jumps_the_queue }
+import ./settlement { Funds, Split, add_up, are_paid_from, is_backers_due, nobody_jumps_the_queue }
 import ./storm { Mph, Storm }
 import ./world { World }
 
@@ -31,13 +31,12 @@ fn Outcome.new(world: World, season: Size, doors: [Door], funds: Funds) -> Outco
     result.claims.sum(it => it.split.office) == funds.cash
   }
 
-  // The backer pays exactly what's above the threshold, even in a bankruptcy.
-  claim if funds.threshold is some(threshold) {
-    result.claims.sum(it => it.split.backer)
-      == max(result.claims.sum(it => it.loss.amount) - threshold, 0)
-  } else {
-    result.claims.sum(it => it.split.backer) == 0
-  }
+  // The backer pays exactly what's above the threshold, up to its limit, even in a bankruptcy.
+  claim is_backers_due(
+    result.claims.sum(it => it.split.backer),
+    result.claims.sum(it => it.loss.amount),
+    funds,
+  )
 
   // All of that holds after each claim too, which decides how every one of them is divided.
   claim are_paid_in_turn(result.claims, funds)
@@ -145,9 +144,7 @@ fn settled(all_losses: [Loss], funds: Funds) -> List<Claim> {
   claim result.size == all_losses.size
   claim identical(result.map(it => it.loss), all_losses)
   claim are_paid_in_turn(result, funds)
-  claim if funds.threshold is some(threshold) {
-    result.sum(it => it.split.backer) == max(result.sum(it => it.loss.amount) - threshold, 0)
-  }
+  claim is_backers_due(result.sum(it => it.split.backer), result.sum(it => it.loss.amount), funds)
 
   splits = funds.settle(all_losses.map(loss => loss.amount))
   List.filled_by(all_losses.size, i => Claim { loss: all_losses[i], split: splits[i] })

@@ -3,7 +3,7 @@ import ./door { Door }
 import ./market { Grade }
 import ./money { Dollars }
 import ./office { Office }
-import ./settlement { Funds }
+import ./settlement { Backing, Funds }
 import ./world { World }
 
 // The backer charges this percentage of its average payout, and this much of the payout's standard
@@ -36,29 +36,28 @@ pub fn Outlook.new(world: World, office: Office, doors: [Door]) -> Outlook {
   claim result.funds.cash == office.cash + result.premiums - result.backup_paid
 
   // There's a backer just when the player chose one and can pay for it.
-  claim (result.funds.threshold is not none)
+  claim (result.funds.backing is not none)
     == (office.backup_threshold is not none
       and result.backup_quote <= office.cash + result.premiums)
 
-  // It takes over where the player said, for its whole fee. Without one, nothing is paid.
-  claim if result.funds.threshold is some(threshold) {
-    office.backup_threshold == threshold and result.backup_paid == result.backup_quote
+  // It's on the terms that the player chose, for its whole fee. Without one, nothing is paid.
+  claim if result.funds.backing is some(backing) {
+    office.backing() == backing and result.backup_paid == result.backup_quote
   } else {
     result.backup_paid == 0
   }
 
-  claim if office.backup_threshold is some(threshold) {
-    result.backup_quote == max(risk_price(result.years, threshold), 1000)
+  claim if office.backing() is some(backing) {
+    result.backup_quote == max(risk_price(result.years, backing), 1000)
   }
 
   // The page asks this before a season starts, so that nobody counts on a backer that isn't there.
-  claim result.can_afford_backup() == (result.funds.threshold == office.backup_threshold)
+  claim result.can_afford_backup() == (result.funds.backing == office.backing())
 
   customers = doors.filter(door => door.is_customer())
   premiums = customers.sum(door => door.premium())
   years = worst_first(world, customers, 0)
-  backup_quote =
-    office.backup_threshold.map(it => max(risk_price(years, it), least_backup_fee)) else 0
+  backup_quote = office.backing().map(it => max(risk_price(years, it), least_backup_fee)) else 0
   is_affordable = backup_quote <= office.cash + premiums
   backup_paid = if is_affordable { backup_quote } else { 0 }
   Outlook {
@@ -70,7 +69,7 @@ pub fn Outlook.new(world: World, office: Office, doors: [Door]) -> Outlook {
     backup_paid,
     funds: Funds {
       cash: office.cash + premiums - backup_paid,
-      threshold: if is_affordable { office.backup_threshold } else { none },
+      backing: if is_affordable { office.backing() } else { none },
     },
   }
 }
@@ -92,8 +91,8 @@ fn worst_first(world: World, customers: [Door], stagger: Size) -> List<SampleYea
   years
 }
 
-fn risk_price(years: [SampleYear], threshold: Dollars) -> Dollars {
-  payouts = years.map(year => max(year.claimed - threshold, 0))
+fn risk_price(years: [SampleYear], backing: Backing) -> Dollars {
+  payouts = years.map(year => backing.part_of(year.claimed))
   average = payouts.sum() / payouts.size
   variance = payouts.sum(payout => (payout - average).pow(2)) / payouts.size
   (average * backer_markup + variance.isqrt() * backer_swing_charge).ceil_div(100)

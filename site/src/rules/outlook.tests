@@ -5,6 +5,8 @@ import ./world { tiny_world }
 
 const neighbors: List<Order> = [:set_price(0, 3000), :set_price(1, 2000)]
 
+const above_80k = Backing { threshold: 80_000, limit: none }
+
 fn outlook_after(orders: [Order]) -> Outlook {
   office = office_after(orders)
   Outlook(tiny_world(), office, doors_of(tiny_world(), office))
@@ -30,13 +32,13 @@ test "backup is priced by the backer's average payout and by how much that swing
 
   // It pays $200,000 in one year of four, which averages $50,000 with a deviation of $86,602.
   expect outlook.backup_paid == 55_000 + 12_125
-  expect outlook.funds == Funds { cash: 180_000 - 67_125, threshold: 80_000 }
+  expect outlook.funds == Funds { cash: 180_000 - 67_125, backing: above_80k }
   expect outlook.ruinous_years() == 0 and outlook.average_owed() == 30_000
 }
 
 test "the last dollar of cash and premiums buys a backer, and with a dollar less nothing is paid" {
   (cash, fee, funds) = each(
-    (62_125, 67_125, Funds { cash: 0, threshold: 80_000 }),
+    (62_125, 67_125, Funds { cash: 0, backing: above_80k }),
     (62_124, 0, Funds { cash: 67_124 }),
   )
   var office = office_after(neighbors + [:set_backup(80_000)])

@@ -5,27 +5,40 @@ pub data Split { office: Dollars = 0, backer: Dollars = 0, unpaid: Dollars = 0 }
 
 pub fn Split.total(self) -> Dollars { @office + @backer + @unpaid }
 
-// What stands behind a season's policies. If there's a `threshold`, the backer takes over the part
-// of the season's claims that's above it.
-pub data Funds { cash: Dollars, threshold: Dollars? = none }
+// The backer takes over the season's claims above the `threshold`, until it has paid its `limit`.
+// Only cover that was sold before there were limits has none.
+pub data Backing { threshold: Dollars, limit: Dollars? }
+
+pub fn Backing.part_of(self, claimed: Dollars) -> Dollars {
+  above = max(claimed - @threshold, 0)
+  min(above, @limit else above)
+}
+
+// What stands behind a season's policies.
+pub data Funds { cash: Dollars, backing: Backing? = none }
+
+// Of claims that come to this much, the backer has paid exactly what's above the threshold, or the
+// limit, whichever is less.
+pub spec fn is_backers_due(paid: Int, claimed: Int, funds: Funds) -> Bool {
+  backing = funds.backing else return paid == 0
+  if claimed <= backing.threshold { return paid == 0 }
+  if backing.limit is some(limit) and claimed - backing.threshold > limit { return paid == limit }
+  paid == claimed - backing.threshold
+}
 
 // Divides all of a season's claims, taken together.
 pub fn Funds.divide(self, claimed: Dollars) -> Split {
   claim result.office + result.backer + result.unpaid == claimed
-  claim if @threshold is some(threshold) {
-    result.backer == max(claimed - threshold, 0)
-  } else {
-    result.backer == 0
-  }
-
+  claim is_backers_due(result.backer, claimed, self)
   claim result.office <= @cash
 
   // Nobody goes unpaid while the office has a dollar left.
   claim if result.unpaid > 0 { result.office == @cash }
 
-  owed = min(claimed, @threshold else claimed)
+  backer = @backing.map(it => it.part_of(claimed)) else 0
+  owed = claimed - backer
   office = min(owed, @cash)
-  Split { office, backer: claimed - owed, unpaid: owed - office }
+  Split { office, backer, unpaid: owed - office }
 }
 
 // Divides one claim, which comes after others that add up to `earlier`.
@@ -39,19 +52,14 @@ fn Funds.divide_next(self, earlier: Dollars, amount: Dollars) -> Split {
   }
 }
 
-// Of these claims' total, the backer pays exactly what's above the threshold. The office pays the
-// rest as far as its cash goes.
+// Of these claims' total, the backer pays exactly its due. The office pays the rest as far as its
+// cash goes.
 pub spec fn are_paid_from(splits: [Split], funds: Funds) -> Bool {
   office = splits.sum(split => split.office)
   backer = splits.sum(split => split.backer)
   unpaid = splits.sum(split => split.unpaid)
-  above = if funds.threshold is some(threshold) {
-    max(office + backer + unpaid - threshold, 0)
-  } else {
-    0
-  }
-
-  backer == above and office == min(office + unpaid, funds.cash)
+  is_backers_due(backer, office + backer + unpaid, funds)
+    and office == min(office + unpaid, funds.cash)
 }
 
 // The office pays nothing on a claim while an earlier one is short.
@@ -67,11 +75,7 @@ pub fn Funds.settle(self, amounts: [Dollars]) -> List<Split> {
   claim every i, split in result { split.office + split.backer + split.unpaid == amounts[i] }
   claim result.sum(split => split.office) <= @cash
   claim if result.sum(split => split.unpaid) > 0 { result.sum(split => split.office) == @cash }
-  claim if @threshold is some(threshold) {
-    result.sum(split => split.backer) == max(amounts.sum() - threshold, 0)
-  } else {
-    result.sum(split => split.backer) == 0
-  }
+  claim is_backers_due(result.sum(split => split.backer), amounts.sum(), self)
 
   // First come, first served: the first few are paid just as if no more were coming.
   claim every count in 0..=result.size { are_paid_from(result[..count], self) }

@@ -1,5 +1,9 @@
+fn backed(cash: Dollars, threshold: Dollars, limit: Dollars? = none) -> Funds {
+  Funds { cash, backing: Backing { threshold, limit } }
+}
+
 test "the backer takes over partway through the claim that crosses the threshold" {
-  expect Funds { cash: 500, threshold: 100 }.settle([60, 70, 30])
+  expect backed(500, 100).settle([60, 70, 30])
     == [Split { office: 60 }, Split { office: 40, backer: 30 }, Split { backer: 30 }]
 }
 
@@ -8,19 +12,40 @@ test "without a backer, claims go unpaid once the cash is gone" {
 }
 
 test "the backer pays its part even if the office can't reach the threshold" {
-  splits = Funds { cash: 30, threshold: 100 }.settle([250])
+  splits = backed(30, 100).settle([250])
   expect splits == [Split { office: 30, backer: 150, unpaid: 70 }]
 }
 
-test "settling matches paying a dollar at a time" (amounts: List<u8>, cash: u8, threshold: u8?) {
-  funds = Funds { cash, threshold: threshold.map(it => Int(it)) }
+test "the office owes all that comes after the backer's limit" {
+  expect backed(130, 100, limit: 50).settle([120, 40, 30]) == [
+    Split { office: 100, backer: 20 },
+    Split { office: 10, backer: 30 },
+    Split { office: 20, unpaid: 10 },
+  ]
+}
+
+test "one claim may cross both the threshold and the limit" {
+  expect backed(500, 100, limit: 50).settle([400]) == [Split { office: 350, backer: 50 }]
+  expect backed(30, 100, limit: 50).settle([400]) == [Split { office: 30, backer: 50, unpaid: 320 }]
+}
+
+test "settling matches paying a dollar at a time" (
+  amounts: List<u8>,
+  cash: u8,
+  threshold: u8?,
+  limit: u8?,
+) {
+  funds = threshold.map(it => backed(cash, it, limit: limit.map(most => Dollars(most))))
+    else Funds { cash }
   var expected = List<Split>(), claimed = 0, left = Int(cash)
+  var backer_left = limit.map(it => Int(it)) else Int.max_value()
   for amount in amounts {
     var split = Split {}
     for _ in 0..amount {
       claimed += 1
-      if threshold is some(limit) and claimed > limit {
+      if threshold is some(kept) and claimed > kept and backer_left > 0 {
         split.backer += 1
+        backer_left -= 1
       } else if left > 0 {
         split.office += 1
         left -= 1
