@@ -9,7 +9,7 @@ import ./rules/world { Seed, World }
 
 const first_seed = 2
 
-pub type Slider = price(house: Size) | backup
+pub type Slider = price(house: Size) | threshold | limit
 
 var history = undo.History<Office>.new()
 var last_slider: Slider? = none

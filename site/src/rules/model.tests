@@ -7,6 +7,9 @@ import ./world { stormy_world }
 
 type Neighbor = Int where 0 <= it <= 1
 
+// Each is $50,000, so the last is more than any grade allows.
+type LimitSteps = Int where 1 <= it <= 9
+
 // These are on each side of the rival's price, which is $5,000 and later $4,500.
 table Price   | dollars: Size {
   free        | 0
@@ -21,19 +24,30 @@ type Step =
   | withdraw(Neighbor)
   | shutter(Neighbor)
   | back_above(thousands: u8?)
+  | limit_to(LimitSteps)
 
 type Steps = List<Step> where it.size <= 4
 type Seasons = List<Steps> where it.size == 15
 
 data Roof { price: Int? = none, has_shutters: Bool = false }
-data Model { cash: Int = 175_000, roofs: List<Roof> = [Roof {}, Roof {}], threshold: Int? = none }
+
+data Model {
+  cash: Int = 175_000,
+  roofs: List<Roof> = [Roof {}, Roof {}],
+  threshold: Int? = none,
+  limit: Int = 0,
+  most_allowed: Int = 250_000,
+}
+
+fn Model.sample_years(self, customers: [Int]) -> List<Int> {
+  [[0, 0], [90_000, 190_000], [10_000, 30_000], [0, 0]].map(year => {
+    customers.sum(id => year[id] / (1 + Int(@roofs[id].has_shutters)))
+  })
+}
 
 fn Model.fee(self, customers: [Int]) -> Int {
   threshold = @threshold else return 0
-  payouts = [[0, 0], [90_000, 190_000], [10_000, 30_000], [0, 0]].map(year => {
-    max(customers.sum(id => year[id] / (1 + Int(@roofs[id].has_shutters))) - threshold, 0)
-  })
-
+  payouts = @sample_years(customers).map(claimed => (claimed - threshold).clamp(0, @limit))
   average = payouts.sum() / 4
   deviation = (payouts.sum(it => (it - average).pow(2)) / 4).isqrt()
   max((110 * average + 14 * deviation).ceil_div(100), 1000)
@@ -46,20 +60,30 @@ fn Model.play(edit self, season: Int, building: Int) -> (Entry, List<(Int, Split
   premiums = customers.sum(id => @roofs[id].price else 0)
   fee = @fee(customers)
   var entry = Entry { policies: customers.size, premiums, backup: 0, building, claims: Split {} }
-  var until_backer = Int.max_value()
+  var until_backer = 0, backer_left = 0
   if @threshold is some(threshold) and fee <= @cash + premiums {
     entry.backup = fee
     until_backer = threshold
+    backer_left = @limit
   }
 
   @cash += premiums - entry.backup
+
+  // With only four sample years, one bankruptcy among them is grade C, and none is grade A.
+  is_risky =
+    @sample_years(customers).any(it => it - (it - until_backer).clamp(0, backer_left) > @cash)
+  @most_allowed = if is_risky { 100_000 } else { 400_000 }
+  @limit = min(@limit, @most_allowed)
+
   var claims = List<(Int, Split)>()
   for (id, wind) in [(0, 80 + 5 * season), (1, 80 + 5 * season), (1, 110), (0, 110)] {
     amount = 10 * (wind - 60 - 15 * Int(@roofs[id].has_shutters)).pow(2) - 2000
     if amount <= 0 or not customers.has(id) { continue }
-    owed = min(amount, until_backer)
+    below = min(amount, until_backer)
+    owed = amount - min(amount - below, backer_left)
     paid = min(owed, @cash)
-    until_backer -= owed
+    until_backer -= below
+    backer_left -= amount - owed
     @cash -= paid
     claims.push((id, Split { office: paid, backer: amount - owed, unpaid: owed - paid }))
     entry.claims.office += paid
@@ -93,11 +117,17 @@ test "a whole game agrees with a plain model, claim by claim" (seasons: Seasons)
         }
         :back_above(thousands) => {
           office.follow(:set_backup(thousands.map(it => Int(it) * 1000)), world)
+          if model.threshold is none { model.limit = model.most_allowed }
           model.threshold = thousands.map(it => Int(it) * 1000)
+        }
+        :limit_to(count) => {
+          office.follow(:set_limit(count * 50_000), world)
+          if count * 50_000 <= model.most_allowed { model.limit = count * 50_000 }
         }
       }
     }
 
+    expect office.limit().map(it => Int(it)) == model.threshold.map(_ => model.limit)
     (entry, claims) = model.play(season, replace(edit building, 0))
     office.stop_selling()
     outcome = outcome_of(world, office) else panic("selling has stopped")

@@ -1,5 +1,6 @@
 // The player's office: its money, its decisions and its past. This is all that's saved.
 import json { Json }
+import ./backer { Limit, largest_limit }
 import ./market { Grade }
 import ./money { Dollars }
 import ./settlement { Backing, Split }
@@ -27,6 +28,7 @@ pub type Order =
   | withdraw(house: Size)
   | fit_shutters(house: Size)
   | set_backup(threshold: Dollars?)
+  | set_limit(limit: Limit)
 
 pub type Office {
   pub readonly seed: Seed,
@@ -37,6 +39,8 @@ pub type Office {
   // The price that's offered to each house. It stands from season to season.
   pub readonly prices: Map<Int, Dollars> = Map(),
   pub readonly backup_threshold: Dollars? = none,
+  // A save from before there were limits has a threshold without one, so ask `limit()`.
+  backup_limit: Limit? = none,
   // What has gone on branches and shutters this season.
   pub readonly building: Dollars = 0,
   pub readonly is_selling: Bool = true,
@@ -47,6 +51,8 @@ pub type Office {
     == starting_cash
       + @ledger.sum(it => it.premiums - it.backup - it.building - it.claims.office)
       - @building
+  // No office has a larger limit than its grade allows.
+  claim if @backup_limit is some(limit) { limit <= largest_limit(@grade) }
   // Only closing a season writes in the ledger, or changes an office that has stopped selling.
   claim every pub method except [record] { identical(@ledger, old @ledger) }
   claim every pub method except [record] { old @is_selling or identical(self, old self) }
@@ -69,9 +75,16 @@ pub fn Office.season(self) -> Size {
 
 pub fn Office.branch_price(self) -> Dollars { @branches.size * branch_price_step }
 
+// The limit on this season's cover. An old save's starts at the most allowed, unless its storms are
+// in sight, when it has none.
+pub fn Office.limit(self) -> Limit? {
+  if @backup_threshold is none { return none }
+  if @is_selling { @backup_limit else largest_limit(@grade) } else { @backup_limit }
+}
+
 // The backup cover that the office wants this season.
 pub fn Office.backing(self) -> Backing? {
-  Backing { threshold: try @backup_threshold, limit: none }
+  Backing { threshold: try @backup_threshold, limit: @limit().map(it => Dollars(it)) }
 }
 
 spec fn can_follow(office: Office, order: Order, world: World) -> Bool {
@@ -83,6 +96,8 @@ spec fn can_follow(office: Office, order: Order, world: World) -> Bool {
       and office.branches.has(household.house.island)
       and not office.shutters.has(id)
       and household.house.shutter_price() <= office.cash
+    :set_limit(limit) =>
+      office.backup_threshold is not none and limit <= largest_limit(office.grade)
     :withdraw(_) | :set_backup(_) => true
   }
 }
@@ -99,7 +114,15 @@ spec fn has_followed(before: Office, after: Office, order: Order, world: World) 
       and world.households.get(id) is some(household)
       and cash == before.cash - household.house.shutter_price()
       and identical(after, Office { ..before, shutters: after.shutters, cash, building })
-    :set_backup(threshold) => identical(after, Office { ..before, backup_threshold: threshold })
+    // Switching the cover on starts at the most allowed, and moving its threshold keeps the limit.
+    :set_backup(threshold) => (threshold is none
+        or after.limit() == (before.limit() else largest_limit(before.grade)))
+      and identical(after, Office {
+        ..before,
+        backup_threshold: threshold,
+        backup_limit: after.backup_limit,
+      })
+    :set_limit(limit) => identical(after, Office { ..before, backup_limit: limit })
   }
 }
 
@@ -140,7 +163,14 @@ pub fn Office.follow(edit self, order: Order, world: World) -> ignorable Bool {
       if not @spend(house.shutter_price()) { return false }
       @shutters.push(id)
     }
-    :set_backup(threshold) => @backup_threshold = threshold
+    :set_backup(threshold) => {
+      @backup_limit = if threshold is none { none } else { @limit() else largest_limit(@grade) }
+      @backup_threshold = threshold
+    }
+    :set_limit(limit) => {
+      if @backup_threshold is none or limit > largest_limit(@grade) { return false }
+      @backup_limit = limit
+    }
   }
 
   true
@@ -154,8 +184,15 @@ fn Office.spend(edit self, price: Dollars) -> Bool {
 }
 
 pub fn Office.stop_selling(edit self) {
-  claim identical(self, Office { ..old self, is_selling: false })
+  claim identical(self, Office { ..old self, backup_limit: @backup_limit, is_selling: false })
 
+  // The season starts with the cover that the desk showed, whose limit the grade allows.
+  claim @backing() == old @backing()
+  claim if old @is_selling and @backing() is some(backing) {
+    backing.limit is some(limit) and limit <= largest_limit(@grade)
+  }
+
+  if @is_selling { @backup_limit = @limit() }
   @is_selling = false
 }
 
@@ -171,9 +208,15 @@ pub fn Office.record(edit self, entry: Entry, grade: Grade) {
   claim identical(@prices, old @prices) and @backup_threshold == old @backup_threshold
   claim @branches == old @branches and @shutters == old @shutters
 
+  // So does the limit, which is cut to fit a lower grade and never rises by itself.
+  claim if @is_selling { @grade == grade }
+  claim if old @limit() is some(limit) { @limit() == min(limit, largest_limit(@grade)) }
+
+  bought = @limit()
   @cash = @cash + entry.premiums - entry.backup - entry.claims.office
   @building = 0
   @ledger.push(entry)
   @is_selling = not @is_finished()
   if @is_selling { @grade = grade }
+  @backup_limit = bought.map(it => min(it, largest_limit(@grade)))
 }

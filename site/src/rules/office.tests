@@ -62,3 +62,34 @@ test "a saved office comes back the same, unless its cash has been tampered with
   expect json.try_decode<Office>(saved) == office
   expect json.try_decode<Office>(saved.replace("196700", "999999")) is none
 }
+
+test "a limit needs cover, and a grade that allows it" {
+  (grade, most) = each((Grade.a, 400_000), (Grade.b, 250_000), (Grade.c, 100_000))
+  var office = Office(1)
+  office.record(quiet_season, grade)
+  expect not office.follow(:set_limit(50_000), tiny_world()) and office.limit() is none
+  expect office.follow(:set_backup(0), tiny_world()) and office.limit() == most
+  expect not office.follow(:set_limit(most + 50_000), tiny_world())
+  expect office.follow(:set_limit(50_000), tiny_world())
+  expect office.follow(:set_backup(10_000), tiny_world()) and office.limit() == 50_000
+  expect office.follow(:set_limit(most), tiny_world())
+}
+
+test "a limit is cut to fit a lower grade, and doesn't come back with a higher one" {
+  var office = Office(1)
+  office.follow(:set_backup(0), tiny_world())
+  for (grade, limit) in [(Grade.a, 250_000), (:c, 100_000), (:a, 100_000)] {
+    office.record(quiet_season, grade)
+    expect office.limit() == limit
+  }
+}
+
+test "a save is refused if its limit is off the steps, or more than its grade allows" {
+  var office = Office(1)
+  office.follow(:set_backup(0), tiny_world())
+  saved = json.encode(office)
+  expect json.try_decode<Office>(saved.replace("250000", "50000"))?.limit() == 50_000
+  for limit in ["0", "75000", "300000"] {
+    expect json.try_decode<Office>(saved.replace("250000", limit)) is none
+  }
+}

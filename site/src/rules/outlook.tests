@@ -5,7 +5,7 @@ import ./world { tiny_world }
 
 const neighbors: List<Order> = [:set_price(0, 3000), :set_price(1, 2000)]
 
-const above_80k = Backing { threshold: 80_000, limit: none }
+const above_80k = Backing { threshold: 80_000, limit: 250_000 }
 
 fn outlook_after(orders: [Order]) -> Outlook {
   office = office_after(orders)

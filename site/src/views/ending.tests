@@ -24,16 +24,16 @@ test "bankruptcy ends the game, and a second try meets the same storms with othe
 }
 
 test "the last season ends in retirement, with a chart of the cash" {
-  tab = resume(play_shrewdly(2, 2, 50, seasons: 14))
+  tab = resume(play_shrewdly(2, 4, 50, seasons: 14))
   skip_the_storms(tab)
-  expect figure(tab, "Cash") == "$990,885"
+  expect figure(tab, "Cash") == "$2,763,599"
   tab.click("Close the books")
-  expect figure(tab, "Season 15 of 15") == "2041" and tab.is_visible("A name that people trust")
-  expect tab.is_visible("You saw every claim paid for 15 seasons, and retire with $990,885.")
+  expect figure(tab, "Season 15 of 15") == "2041" and tab.is_visible("The calm in the eye")
+  expect tab.is_visible("You saw every claim paid for 15 seasons, and retire with $2,763,599.")
 
-  // The chart's top, at 8, is $1M. So the last bar reaches to 9.4, and the first is far shorter.
+  // The chart's top, at 8, is $3M. So the last bar reaches to 19.8, and the first is far shorter.
   scale = tab.bounding_box(css("#fortunes")).width / 360.0
-  pixels = [Point { x: 347.0, y: 12.0 }, Point { x: 347.0, y: 5.0 }, Point { x: 56.0, y: 110.0 }]
+  pixels = [Point { x: 347.0, y: 23.0 }, Point { x: 347.0, y: 16.0 }, Point { x: 56.0, y: 110.0 }]
   expect pixels.map(pixel => color_at(tab, "#fortunes", pixel * scale))
     == ["#f7b733", "#000000", "#000000"]
 }
@@ -64,8 +64,8 @@ test "a new game in the middle of a storm starts clean, in another tab too" {
 }
 
 test "an ending that was left open can't erase the game that another tab has played since" {
-  tab = resume(play_shrewdly(2, 2, 50))
-  later = json.encode(play_shrewdly(3, 2, 50, seasons: 5))
+  tab = resume(play_shrewdly(2, 4, 50))
+  later = json.encode(play_shrewdly(3, 4, 50, seasons: 5))
   tab.store(:unsent, "office", later, is_heard: false)
   tab.click("Sail for new islands")
   expect tab.stored(:unsent, "office") == later

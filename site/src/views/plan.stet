@@ -1,6 +1,7 @@
 // The desk while policies are on sale: the backup cover, and what the season should bring.
 import ../game
 import ../playback
+import ../rules/backer { largest_limit, limit_step }
 import ../rules/money { Dollars, dollars, signed_dollars }
 import ../rules/outlook { least_backup_fee }
 import ../rules/world { sample_year_count, season_count }
@@ -43,6 +44,8 @@ pub view Plan() {
 }
 
 view Backup() {
+  live most = largest_limit(game.office.grade)
+
   <section aria-label="Backup">
     <header>
       <h2><label for="backup">"Backup cover"</label></h2>
@@ -65,13 +68,25 @@ view Backup() {
         min="0"
         max={thresholds.size - 1}
         value={thresholds.count(stop => stop < threshold)}
-        on.input={game.give([:set_backup(thresholds[value])], slider: :backup)}
+        on.input={game.give([:set_backup(thresholds[value])], slider: :threshold)}
+      />
+      limit = game.office.limit() else @most
+      <p>"It pays no more than a limit of " <b class="limit">{dollars(limit)}</b></p>
+      <input
+        type="range"
+        aria-label="The most that the backer pays"
+        aria-valuetext={dollars(limit)}
+        min="1"
+        max={@most / limit_step}
+        value={limit / limit_step}
+        on.input={game.give([:set_limit(value * limit_step)], slider: :limit)}
       />
     } else {
       <p class="hint">
-        "For a fee, a backer takes over the season's claims above an amount that you choose."
+        "For a fee, a backer takes over the season's claims above an amount that you choose, up to a limit."
       </p>
     }
+    <p class="hint terms">"Grade {game.office.grade.letter} allows up to {dollars(@most)}."</p>
   </section>
 }
 
@@ -112,7 +127,11 @@ view Odds() {
     <p class="danger" role="alert">
       "You can't afford the backer's fee of {dollars(game.outlook.backup_quote)}. "
       if game.outlook.funds.cash >= least_backup_fee {
-        "Have it take over later, or go without."
+        if game.office.limit() == limit_step {
+          "Have it take over later, or go without."
+        } else {
+          "Lower its limit, have it take over later, or go without."
+        }
       } else {
         "It never charges less than {dollars(least_backup_fee)}, so go without."
       }

@@ -100,4 +100,8 @@ test "the warning suggests a later takeover only if cash and premiums reach the 
   tab = resume(office_left_with(500, [:set_price(48, premium), :set_backup(0)]))
   expect tab.has_text(css("[role=alert].danger"), "You can't afford the backer's fee of $6,")
   expect tab.has_text(css("[role=alert].danger"), "take over later") == (premium == 500)
+  expect tab.has_text(css("[role=alert].danger"), "Lower its limit") == (premium == 500)
+  tab.type("The most that the backer pays", "1")
+  expect tab.has_text(css("[role=alert].danger"), "take over later") == (premium == 500)
+  expect not tab.has_text(css("[role=alert].danger"), "Lower its limit")
 }

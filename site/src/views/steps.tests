@@ -4,7 +4,7 @@ import json
 import test_tabs { BrowserTab, css, open_tab }
 import ../rules/office { Office, Order }
 import ../rules/point { Point }
-import ../rules/world { World }
+import ../rules/world { Seed, World }
 
 pub const map = "#map"
 
@@ -13,6 +13,28 @@ pub fn open_office(island: Str = "Conch Key") -> BrowserTab {
   tab.click(island)
   tab.click("Open your office here")
   tab
+}
+
+// Opens on an island of a new game, covers each of its streets and switches the backup on.
+pub fn back_whole_island(seed: Seed, island: Str) -> BrowserTab {
+  tab = resume(Office(seed))
+  tab.click(island)
+  tab.click("Open your office here")
+  for street in streets_on_card(tab) { tab.click("Cover {street}") }
+  tab.click("Backup cover")
+  tab
+}
+
+pub fn streets_on_card(tab: BrowserTab) -> List<Text> {
+  sites = tab.texts(css(".street h3 small"))
+  headings = tab.texts(css(".street h3"))
+  List.filled_by(sites.size, i => headings[i].replace(" {sites[i]}", ""))
+}
+
+// The backer's fee, and the number of bankrupt years.
+pub fn fee_and_odds(tab: BrowserTab) -> Text {
+  odds = tab.texts(css(".odds b"))[0].replace("You'd go bankrupt in ", "")
+  "{figure(tab, "Backer's fee")}, {odds.replace(" of 500 sample years.", "")}"
 }
 
 pub fn resume(office: Office) -> BrowserTab {

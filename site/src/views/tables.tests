@@ -53,20 +53,20 @@ test "the ledger tells the backer's fee from what the backer paid, and carries t
   tab = resume(play_shrewdly(2, 2, 50, seasons: 2))
   tab.click("Ledger")
   cells = tab.texts(css("tbody :is(td, th)"))
-  expect cells[..9].join(" ") == "2027 12 $62,319 $43,973 $0 $100,000 $101,760 $0 $118,346"
-  expect cells[9..].join(" ") == "2028 14 $79,287 $60,001 $0 $0 $0 $0 $137,632"
+  expect cells[..9].join(" ") == "2027 12 $62,319 $22,378 $0 $100,000 $101,760 $0 $139,941"
+  expect cells[9..].join(" ") == "2028 12 $67,037 $24,805 $0 $0 $0 $0 $182,173"
 }
 
 test "each later season reports its own storms, and the ledger gets the division that was reported" {
   set_time_limit(120s)
   tab = open_tab("/")
-  for (season, names, division) in [
-    (3, "Agnes Bianca Carmen Dora Ezra", "$69,324 $566,443 $0"),
-    (6, "Anton", "$17,105 $0 $0"),
-    (8, "Aurora Bonita Cora Dora", "$201,380 $156,324 $0"),
+  for (island, season, names, division) in [
+    (3, 2, "Ada Byron Celia Dexter", "$110,006 $250,000 $0"),
+    (4, 6, "Anton", "$17,105 $0 $0"),
+    (4, 8, "Aurora Bonita Cora Dora", "$287,995 $0 $0"),
   ] {
-    var office = play_shrewdly(2, 2, 50, seasons: season)
-    sell_shrewdly(edit office, World(2), 2, 50)
+    var office = play_shrewdly(2, island, 50, seasons: season)
+    sell_shrewdly(edit office, World(2), island, 50)
     tab.store(:unsent, "office", json.encode(office))
     skip_the_storms(tab)
     expect tab.texts(css(".storms b:first-child")).join(" ") == names

@@ -1,0 +1,111 @@
+// The backer's terms, as the player meets them.
+import test_tabs { BrowserTab, css, open_tab }
+import ./steps { back_whole_island, fee_and_odds, figure, saved_office, skip_the_storms }
+
+with test_tabs
+
+const threshold_slider = "Where the backer takes over"
+const limit_slider = "The most that the backer pays"
+
+// The threshold, and then the limit.
+fn cover(tab: BrowserTab) -> Text { tab.texts(css(".threshold, .limit")).join(" ") }
+
+// Each claim's house, and what the office paid, the backer paid and nobody paid.
+fn claim_rows(tab: BrowserTab) -> List<Text> {
+  cells = tab.texts(css(".claims-table tbody :is(td, th)")).filter(it => not it.is_empty())
+  List.filled_by(cells.size / 4, row => cells[4 * row..4 * row + 4].join(" "))
+}
+
+test "a lower limit costs less and leaves more bankrupt years, and the grade caps it" {
+  tab = back_whole_island(2, "Conch Key")
+  expect cover(tab) == "$100,000 $250,000" and figure(tab, "Premiums") == "+$49,773"
+  expect fee_and_odds(tab) == "−$24,719, 9"
+  expect tab.has_text(css(".terms"), "Grade B allows up to $250,000.")
+  for (key, limit, expected) in [
+    ("home", "$50,000", "−$7,278, 24"),
+    ("left", "$50,000", "−$7,278, 24"),
+    ("right", "$100,000", "−$12,834, 18"),
+    ("end", "$250,000", "−$24,719, 9"),
+    ("right", "$250,000", "−$24,719, 9"),
+  ] {
+    tab.press_in(limit_slider, key)
+    expect cover(tab) == "$100,000 {limit}" and fee_and_odds(tab) == expected
+  }
+}
+
+test "once the limit is used up, the office pays alone" {
+  tab = back_whole_island(3, "Frigate Cay")
+  expect figure(tab, "Premiums") == "+$65,813" and figure(tab, "Backer's fee") == "−$27,841"
+  skip_the_storms(tab)
+  rows = claim_rows(tab)
+  expect rows.size == 11 and rows[8..].all(row => row.ends_with(" $0 $0"))
+  expect rows[1] == "5 Mango Hollow $20,797 $336 $0"
+  expect rows[7] == "2 Anchor Lane $32,499 $15,315 $0"
+  expect tab.texts(css(".split-figures dd")) == ["$172,465", "$250,000", "$0", "$422,465"]
+  expect figure(tab, "Cash") == "$65,507"
+}
+
+test "an office with too low a limit goes bankrupt, and its backer still pays" {
+  tab = back_whole_island(3, "Frigate Cay")
+  tab.type(limit_slider, "1")
+  expect figure(tab, "Backer's fee") == "−$7,657"
+  skip_the_storms(tab)
+  rows = claim_rows(tab)
+  expect rows[2].ends_with(" $20,721 $49,664 $0") and rows[6] == "2 Breakers Row $11,052 $0 $26,529"
+  expect tab.texts(css(".split-figures dd"))[..3] == ["$258,156", "$50,000", "$114,309"]
+  tab.click("Close the books")
+  expect tab.is_visible("Your office went bankrupt in 2027.")
+}
+
+test "a lower grade cuts the limit" {
+  tab = back_whole_island(2, "Conch Key")
+  tab.type(threshold_slider, "14")
+  expect cover(tab) == "$500,000 $250,000" and fee_and_odds(tab) == "−$6,221, 27"
+  skip_the_storms(tab)
+  tab.click("On to 2028")
+  expect figure(tab, "Cash") == "$205,443" and figure(tab, "Grade") == "C"
+  expect cover(tab) == "$500,000 $100,000" and tab.attribute(limit_slider, "max") == "2"
+}
+
+test "undo takes back a slide of the limit as one step, apart from the threshold's" {
+  tab = back_whole_island(2, "Conch Key")
+  for stop in ["4", "3"] { tab.type(threshold_slider, stop) }
+  for stop in ["4", "2"] { tab.type(limit_slider, stop) }
+  for _ in 0..2 { tab.click("Backup cover") }
+  for expected in [
+    "$100,000 $250,000", "", "$50,000 $100,000", "$50,000 $250,000", "$100,000 $250,000",
+  ] {
+    expect cover(tab) == expected
+    tab.press("control+z")
+  }
+}
+
+// The last version without limits wrote this, with Frigate Cay covered and backed.
+fn resume_old_save(is_selling: Bool) -> BrowserTab {
+  saved = `{"seed":3,"cash":200000,"grade":"b","branches":[0],"shutters":[],"prices":[[8,3709],`
+    + `[0,3889],[1,8339],[2,8300],[3,7249],[10,2720],[11,13069],[12,9599],[13,8939]],`
+    + `"backup_threshold":100000,"building":0,"is_selling":false,"ledger":[]}`
+  tab = open_tab("/")
+  tab.store(:unsent, "office", saved.replace("false", "{is_selling}"))
+  tab.reload()
+  tab
+}
+
+test "an old save whose storms are in sight is settled as it was sold" {
+  tab = resume_old_save(false)
+  expect figure(tab, "Backer's fee") == "−$45,044"
+  expect tab.texts(css(".split-figures dd"))[..3] == ["$100,000", "$322,465", "$0"]
+  tab.click("On to 2028")
+  expect figure(tab, "Cash") == "$120,769" and figure(tab, "Grade") == "A"
+  expect cover(tab) == "$100,000 $400,000"
+}
+
+test "an old save that's on sale has the largest limit, and keeps it once the storms come" {
+  tab = resume_old_save(true)
+  expect cover(tab) == "$100,000 $250,000" and figure(tab, "Backer's fee") == "−$27,841"
+  tab.click("Let the storms come")
+  tab.reload()
+  expect tab.texts(css(".split-figures dd"))[..3] == ["$172,465", "$250,000", "$0"]
+  tab.click("On to 2028")
+  expect figure(tab, "Cash") == "$65,507" and saved_office(tab).limit() == 250_000
+}
