@@ -42,16 +42,17 @@ fn paint_bar(pen: Pen, plot: Plot, outlook: Outlook, rank: Size, is_chosen: Bool
   }
 
   // The parts are stacked in the order that the dollars come due.
-  split = outlook.funds.divide(outlook.years[rank].claimed)
   var below = 0
-  for (amount, color) in [
-    (split.office, colors.office),
-    (split.unpaid, colors.unpaid),
-    (split.backer, colors.backer),
-  ] {
-    top = plot.y_of(below + amount)
-    fill_box(pen, left + 1.0, top, bar_pitch - 2.0, plot.y_of(below) - top, color)
-    below += amount
+  for split in outlook.funds.stages(outlook.years[rank].claimed) {
+    for (amount, color) in [
+      (split.office, colors.office),
+      (split.unpaid, colors.unpaid),
+      (split.backer, colors.backer),
+    ] {
+      top = plot.y_of(below + amount)
+      fill_box(pen, left + 1.0, top, bar_pitch - 2.0, plot.y_of(below) - top, color)
+      below += amount
+    }
   }
 
   if outlook.policies == 0 { return }

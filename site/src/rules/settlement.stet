@@ -94,6 +94,14 @@ pub fn Funds.settle(self, amounts: [Dollars]) -> List<Split> {
   splits
 }
 
+// Divides a season's claims up to where the backer runs out, and then those beyond. Within each,
+// the dollars come due in the order of office, unpaid and backer.
+pub fn Funds.stages(self, claimed: Dollars) -> List<Split> {
+  some(Backing { threshold, limit: some(limit) }) = @backing else return [@divide(claimed)]
+  within = min(claimed, threshold + limit)
+  @settle([within, claimed - within])
+}
+
 pub fn add_up(splits: [Split]) -> Split {
   Split {
     office: splits.sum(split => split.office),

@@ -60,3 +60,20 @@ test "settling matches paying a dollar at a time" (
   expect funds.settle(amounts.map(amount => Dollars(amount))) == expected
   expect funds.divide(claimed) == add_up(expected)
 }
+
+test "the stages put each dollar where it came due" (
+  claimed: u8,
+  cash: u8,
+  threshold: u8,
+  limit: u8?,
+) {
+  funds = backed(cash, threshold, limit: limit.map(it => Dollars(it)))
+  var stacked = List<Split>()
+  for stage in funds.stages(claimed) {
+    stacked.append(List.filled(stage.office, Split { office: 1 }))
+    stacked.append(List.filled(stage.unpaid, Split { unpaid: 1 }))
+    stacked.append(List.filled(stage.backer, Split { backer: 1 }))
+  }
+
+  expect stacked == funds.settle(List.filled(claimed, Dollars(1)))
+}

@@ -74,7 +74,7 @@ pub view BadYearCard(rank: Size) {
     <p>
       "These storms would bring claims on {@year.roofs} of your {game.outlook.policies.with_noun("roof", "roofs")}."
     </p>
-    <SplitFigures split={game.outlook.funds.divide(@year.claimed)}/>
+    <SplitFigures stages={game.outlook.funds.stages(@year.claimed)}/>
     <div class="row">
       <button class="small" disabled={rank == 0} on.click={selection.choose(:bad_year(rank - 1))}>
         "A worse year"

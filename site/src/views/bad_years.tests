@@ -49,3 +49,22 @@ test "a press on a bar tells of its year, and marks its claims on the map" {
     expect tab.color_at(css(map), yard.x, yard.y).r > 180
   }
 }
+
+test "a bar goes back to the office's color where the backer runs out" {
+  tab = open_office()
+  tab.click("Cover Nutmeg Lane")
+  tab.click("Backup cover")
+  tab.type("The most that the backer pays", "1")
+
+  // The backer pays from $100k to $150k, so the office's $216k last until $266k of the $330k.
+  expect [90, 108, 142, 158, 258, 274, 322].map(amount => bar_color(tab, 0, amount))
+    == ["#f7b733", "#58c4e6", "#58c4e6", "#f7b733", "#f7b733", "#f2555f", "#f2555f"]
+
+  tab.click("Map the worst")
+  expect tab.texts(css(".map-card dd")) == ["$215,706", "$50,000", "$64,714", "$330,420"]
+  bar = tab.bounding_box(css(".split-bar"))
+  ends = tab.bounding_boxes(css(".split-bar i"))
+    .filter(part => part.width > 0.0)
+    .map(part => (330.42 * (part.x + part.width - bar.x) / bar.width).round())
+  expect ends == [100.0, 150.0, 266.0, 330.0]
+}

@@ -42,7 +42,7 @@ pub view Ending() {
   </section>
   <section aria-label="Claims">
     <h2>"Your claims, over the years"</h2>
-    <SplitFigures split={add_up(game.office.ledger.map(entry => entry.claims))}/>
+    <SplitFigures stages={[add_up(game.office.ledger.map(entry => entry.claims))]}/>
     <p class="hint">"The map shows every storm that your office met."</p>
   </section>
   <footer>

@@ -2,7 +2,7 @@
 import icons { Icon }
 import ../paint/colors
 import ../rules/money { dollars }
-import ../rules/settlement { Split }
+import ../rules/settlement { Split, add_up }
 import ../selection
 
 // One line of a <dl class="figures">.
@@ -26,24 +26,28 @@ pub view Card(title: Str, subtitle: Str, children: view()) {
   </section>
 }
 
-// Some claims, and who pays them.
-pub view SplitFigures(split: Split) {
+// Some claims, and who pays them. The bar has each of their stages in turn.
+pub view SplitFigures(stages: [Split]) {
+  live split = add_up(stages)
+
   <div class="split-bar" aria-hidden="true">
-    <i style.flex-grow="{split.office}" style.background-color={colors.office}></i>
-    <i style.flex-grow="{split.unpaid}" style.background-color={colors.unpaid}></i>
-    <i style.flex-grow="{split.backer}" style.background-color={colors.backer}></i>
+    for index, stage in stages key index {
+      <i style.flex-grow="{stage.office}" style.background-color={colors.office}></i>
+      <i style.flex-grow="{stage.unpaid}" style.background-color={colors.unpaid}></i>
+      <i style.flex-grow="{stage.backer}" style.background-color={colors.backer}></i>
+    }
   </div>
   <dl class="figures split-figures">
     <div>
-      <dt><Key color={colors.office} label="Paid by you"/></dt><dd>{dollars(split.office)}</dd>
+      <dt><Key color={colors.office} label="Paid by you"/></dt><dd>{dollars(@split.office)}</dd>
     </div>
     <div>
       <dt><Key color={colors.backer} label="Paid by your backer"/></dt>
-      <dd>{dollars(split.backer)}</dd>
+      <dd>{dollars(@split.backer)}</dd>
     </div>
     <div>
-      <dt><Key color={colors.unpaid} label="Left unpaid"/></dt><dd>{dollars(split.unpaid)}</dd>
+      <dt><Key color={colors.unpaid} label="Left unpaid"/></dt><dd>{dollars(@split.unpaid)}</dd>
     </div>
-    <Figure class="total" label="All claims" value={dollars(split.total())}/>
+    <Figure class="total" label="All claims" value={dollars(@split.total())}/>
   </dl>
 }

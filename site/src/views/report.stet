@@ -24,7 +24,7 @@ pub view Report() {
   </section>
   <section aria-label="Claims">
     <h2>{playback.claims.size.with_noun("claim", "claims")}</h2>
-    <SplitFigures split={playback.paid}/>
+    <SplitFigures stages={game.outlook.funds.stages(playback.paid.total())}/>
   </section>
   <section aria-label="Result">
     <dl class="figures result">
