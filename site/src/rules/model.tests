@@ -37,6 +37,7 @@ data Model {
   threshold: Int? = none,
   limit: Int = 0,
   most_allowed: Int = 250_000,
+  rate: Int = 100,
 }
 
 fn Model.sample_years(self, customers: [Int]) -> List<Int> {
@@ -50,7 +51,8 @@ fn Model.fee(self, customers: [Int]) -> Int {
   payouts = @sample_years(customers).map(claimed => (claimed - threshold).clamp(0, @limit))
   average = payouts.sum() / 4
   deviation = (payouts.sum(it => (it - average).pow(2)) / 4).isqrt()
-  max((110 * average + 14 * deviation).ceil_div(100), 1000)
+  risk = (110 * average + 14 * deviation).ceil_div(100)
+  max((risk * @rate + 99) / 100, 1000)
 }
 
 // Returns the season's entry, and each claim's house and division.
@@ -91,6 +93,7 @@ fn Model.play(edit self, season: Int, building: Int) -> (Entry, List<(Int, Split
     entry.claims.unpaid += owed - paid
   }
 
+  @rate = (@rate + (if entry.claims.backer > entry.backup { 25 } else { -10 })).clamp(100, 175)
   (entry, claims)
 }
 
@@ -128,6 +131,7 @@ test "a whole game agrees with a plain model, claim by claim" (seasons: Seasons)
     }
 
     expect office.limit().map(it => Int(it)) == model.threshold.map(_ => model.limit)
+    expect office.rate() == model.rate
     (entry, claims) = model.play(season, replace(edit building, 0))
     office.stop_selling()
     outcome = outcome_of(world, office) else panic("selling has stopped")

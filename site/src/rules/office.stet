@@ -1,6 +1,6 @@
 // The player's office: its money, its decisions and its past. This is all that's saved.
 import json { Json }
-import ./backer { Limit, largest_limit }
+import ./backer { Limit, Rate, largest_limit, lowest_rate, next_rate }
 import ./market { Grade }
 import ./money { Dollars }
 import ./settlement { Backing, Split }
@@ -85,6 +85,26 @@ pub fn Office.limit(self) -> Limit? {
 // The backup cover that the office wants this season.
 pub fn Office.backing(self) -> Backing? {
   Backing { threshold: try @backup_threshold, limit: @limit().map(it => Dollars(it)) }
+}
+
+// Only an old save has cover without a limit, and only while its storms are in sight.
+pub fn Office.is_on_old_terms(self) -> Bool { @backup_threshold is not none and @limit() is none }
+
+pub spec fn earned_rate(ledger: [Entry]) -> Int {
+  last = ledger.last() else return 100
+  before = earned_rate(ledger[..ledger.size - 1])
+  if last.claims.backer > last.backup { min(before + 25, 175) } else { max(before - 10, 100) }
+}
+
+// The backer's rate for this season. It isn't stored, so nothing but the ledger can move it.
+pub fn Office.rate(self) -> Rate {
+  claim result == (if @is_on_old_terms() { 100 } else { earned_rate(@ledger) })
+
+  var rate: Rate = lowest_rate
+  if @is_on_old_terms() { return rate }
+  for entry in @ledger { rate = next_rate(rate, entry.backup, entry.claims.backer) }
+
+  rate
 }
 
 spec fn can_follow(office: Office, order: Order, world: World) -> Bool {

@@ -93,3 +93,25 @@ test "a save is refused if its limit is off the steps, or more than its grade al
     expect json.try_decode<Office>(saved.replace("250000", limit)) is none
   }
 }
+
+test "an old save's rate is what its whole ledger has earned, unless its storms are in sight" {
+  is_selling = each(true, false)
+  entries = [9, 9, 9, 9, 0].map(paid => {
+    `{"policies":1,"premiums":5,"backup":5,"building":0,"claims":{"office":0,"backer":?,"unpaid":0}}`.replace(
+      "?",
+      "{paid}",
+    )
+  })
+
+  var office = json.decode<Office>(
+    `{"seed":1,"cash":200000,"grade":"c","backup_threshold":0,"is_selling":`
+      + "{is_selling},\"ledger\":[{entries.join(",")}]}"
+  )
+  expect office.rate() == (if is_selling { 165 } else { 100 })
+  expect office.limit() == (if is_selling { 100_000 } else { none })
+
+  // Only cover that was sold without a limit starts at the most that the next grade allows.
+  office.stop_selling()
+  office.record(quiet_season, :a)
+  expect office.rate() == 155 and office.limit() == (if is_selling { 100_000 } else { 400_000 })
+}

@@ -135,7 +135,7 @@ test "backup is worth its price, but it takes choosing roofs too for nearly all 
   backed = List.filled_by(24, i => play_shrewdly(i + 1, i % 6, 50))
   careless = List.filled_by(24, i => play_shrewdly(i + 1, i % 6, none))
   failures = [careful, backed, careless].map(offices => offices.count(it => it.is_bankrupt()))
-  expect failures == [2, 6, 11]
+  expect failures == [2, 7, 11]
   expect careful.count(office => office.cash > 400_000) >= 12
   expect backed.count(office => office.cash > 400_000) >= 12
 }

@@ -1,4 +1,5 @@
 // What the sample years would do to the office, with the customers that it has now.
+import ./backer { Rate }
 import ./door { Door }
 import ./market { Grade }
 import ./money { Dollars }
@@ -48,7 +49,7 @@ pub fn Outlook.new(world: World, office: Office, doors: [Door]) -> Outlook {
   }
 
   claim if office.backing() is some(backing) {
-    result.backup_quote == max(risk_price(result.years, backing), 1000)
+    result.backup_quote == max((risk_price(result.years, backing) * office.rate() + 99) / 100, 1000)
   }
 
   // The page asks this before a season starts, so that nobody counts on a backer that isn't there.
@@ -57,7 +58,7 @@ pub fn Outlook.new(world: World, office: Office, doors: [Door]) -> Outlook {
   customers = doors.filter(door => door.is_customer())
   premiums = customers.sum(door => door.premium())
   years = worst_first(world, customers, 0)
-  backup_quote = office.backing().map(it => max(risk_price(years, it), least_backup_fee)) else 0
+  backup_quote = office.backing().map(it => fee_for(risk_price(years, it), office.rate())) else 0
   is_affordable = backup_quote <= office.cash + premiums
   backup_paid = if is_affordable { backup_quote } else { 0 }
   Outlook {
@@ -96,6 +97,10 @@ fn risk_price(years: [SampleYear], backing: Backing) -> Dollars {
   average = payouts.sum() / payouts.size
   variance = payouts.sum(payout => (payout - average).pow(2)) / payouts.size
   (average * backer_markup + variance.isqrt() * backer_swing_charge).ceil_div(100)
+}
+
+fn fee_for(risk: Dollars, rate: Rate) -> Dollars {
+  max((risk * rate).ceil_div(100), least_backup_fee)
 }
 
 pub fn Outlook.can_afford_backup(self) -> Bool { @backup_paid == @backup_quote }

@@ -67,3 +67,12 @@ test "of 500 years, the fifth worst is the one in a hundred" {
 }
 
 expect [0, 5, 6, 20, 21].map(ruinous => grade_for(ruinous, 500)) == [:a, :a, :b, :b, :c]
+
+test "the rate multiplies the price of the risk, rounding up, and not the least fee" {
+  // These risks are priced at $1,007, $839 and $671.
+  (threshold, fee) = each((277_000, 1259), (277_500, 1049), (278_000, 1000))
+  var office = office_after(neighbors + [:set_backup(threshold)])
+  claims = Split { backer: 1 }
+  office.record(Entry { policies: 0, premiums: 0, backup: 0, building: 25_000, claims }, :b)
+  expect Outlook(tiny_world(), office, doors_of(tiny_world(), office)).backup_paid == fee
+}

@@ -1,6 +1,9 @@
 // The backer's terms, as the player meets them.
 import test_tabs { BrowserTab, css, open_tab }
-import ./steps { back_whole_island, fee_and_odds, figure, saved_office, skip_the_storms }
+import ./steps {
+  back_whole_island, fee_and_odds, figure, open_office, saved_office, skip_the_storms,
+  streets_on_card,
+}
 
 with test_tabs
 
@@ -9,6 +12,8 @@ const limit_slider = "The most that the backer pays"
 
 // The threshold, and then the limit.
 fn cover(tab: BrowserTab) -> Text { tab.texts(css(".threshold, .limit")).join(" ") }
+
+fn rate(tab: BrowserTab) -> Text { tab.texts(css(".terms"))[0].cut_text("rate is ").1 else "" }
 
 // Each claim's house, and what the office paid, the backer paid and nobody paid.
 fn claim_rows(tab: BrowserTab) -> List<Text> {
@@ -67,6 +72,43 @@ test "a lower grade cuts the limit" {
   expect cover(tab) == "$500,000 $100,000" and tab.attribute(limit_slider, "max") == "2"
 }
 
+test "the rate rises after the backer pays more than its fee, and then sinks, cover or none" {
+  tab = back_whole_island(3, "Frigate Cay")
+  expect rate(tab) == "100%."
+  skip_the_storms(tab)
+  tab.click("On to 2028")
+  expect rate(tab) == "125%." and figure(tab, "Roofs") == "9"
+  expect fee_and_odds(tab) == "−$34,802, 57"
+  for _ in 0..2 {
+    tab.click("Backup cover")
+    expect rate(tab) == "125%."
+  }
+
+  expect fee_and_odds(tab) == "−$34,802, 57"
+  tab.click("Frigate Cay")
+  for street in streets_on_card(tab) { tab.click("Drop {street}") }
+  tab.click("Backup cover")
+  for (year, expected) in [(2029, "115%."), (2030, "105%."), (2031, "100%."), (2032, "100%.")] {
+    skip_the_storms(tab)
+    tab.click("On to {year}")
+    expect rate(tab) == expected
+  }
+}
+
+test "a payout under the fee leaves the rate, and a better grade leaves the limit" {
+  tab = open_office()
+  tab.click("Cover Nutmeg Lane")
+  tab.click("Backup cover")
+  tab.type(threshold_slider, "1")
+  expect cover(tab) == "$10,000 $250,000" and figure(tab, "Backer's fee") == "−$19,798"
+  skip_the_storms(tab)
+  expect figure(tab, "Paid by your backer") == "$3,725"
+  tab.click("On to 2028")
+  expect figure(tab, "Cash") == "$189,558" and figure(tab, "Grade") == "A"
+  expect cover(tab) == "$10,000 $250,000"
+  expect tab.texts(css(".terms")) == ["Grade A allows up to $400,000. The backer's rate is 100%."]
+}
+
 test "undo takes back a slide of the limit as one step, apart from the threshold's" {
   tab = back_whole_island(2, "Conch Key")
   for stop in ["4", "3"] { tab.type(threshold_slider, stop) }
@@ -97,7 +139,7 @@ test "an old save whose storms are in sight is settled as it was sold" {
   expect tab.texts(css(".split-figures dd"))[..3] == ["$100,000", "$322,465", "$0"]
   tab.click("On to 2028")
   expect figure(tab, "Cash") == "$120,769" and figure(tab, "Grade") == "A"
-  expect cover(tab) == "$100,000 $400,000"
+  expect cover(tab) == "$100,000 $400,000" and rate(tab) == "125%."
 }
 
 test "an old save that's on sale has the largest limit, and keeps it once the storms come" {

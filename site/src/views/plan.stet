@@ -86,7 +86,9 @@ view Backup() {
         "For a fee, a backer takes over the season's claims above an amount that you choose, up to a limit."
       </p>
     }
-    <p class="hint terms">"Grade {game.office.grade.letter} allows up to {dollars(@most)}."</p>
+    <p class="hint terms">
+      "Grade {game.office.grade.letter} allows up to {dollars(@most)}. The backer's rate is {game.office.rate()}%."
+    </p>
   </section>
 }
 

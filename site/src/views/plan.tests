@@ -98,7 +98,9 @@ test "the last $1,000 buys a season's cover, and an old ledger stays as it was" 
 test "the warning suggests a later takeover only if cash and premiums reach the least fee" {
   premium = each(499, 500)
   tab = resume(office_left_with(500, [:set_price(48, premium), :set_backup(0)]))
-  expect tab.has_text(css("[role=alert].danger"), "You can't afford the backer's fee of $6,")
+
+  // The backer paid $500 for no fee last season, so this is at a rate of 125%.
+  expect tab.has_text(css("[role=alert].danger"), "You can't afford the backer's fee of $8,698.")
   expect tab.has_text(css("[role=alert].danger"), "take over later") == (premium == 500)
   expect tab.has_text(css("[role=alert].danger"), "Lower its limit") == (premium == 500)
   tab.type("The most that the backer pays", "1")

@@ -54,7 +54,7 @@ test "the ledger tells the backer's fee from what the backer paid, and carries t
   tab.click("Ledger")
   cells = tab.texts(css("tbody :is(td, th)"))
   expect cells[..9].join(" ") == "2027 12 $62,319 $22,378 $0 $100,000 $101,760 $0 $139,941"
-  expect cells[9..].join(" ") == "2028 12 $67,037 $24,805 $0 $0 $0 $0 $182,173"
+  expect cells[9..].join(" ") == "2028 12 $67,037 $31,007 $0 $0 $0 $0 $175,971"
 }
 
 test "each later season reports its own storms, and the ledger gets the division that was reported" {
