@@ -21,6 +21,9 @@ pub const rate_fall = 10
 
 pub type Rate = Int where lowest_rate <= it <= highest_rate
 
+// What a season was played under. `limit` is none if it had no cover, or cover without a limit.
+pub data Terms { grade: Grade, limit: Limit?, rate: Rate }
+
 // The rate that follows a season in which the backer got this fee, and paid this much.
 pub fn next_rate(rate: Rate, fee: Dollars, paid: Dollars) -> Rate {
   if paid > fee { min(rate + rate_rise, highest_rate) } else { max(rate - rate_fall, lowest_rate) }

@@ -1,6 +1,6 @@
 // The player's office: its money, its decisions and its past. This is all that's saved.
 import json { Json }
-import ./backer { Limit, Rate, largest_limit, lowest_rate, next_rate }
+import ./backer { Limit, Rate, Terms, largest_limit, lowest_rate, next_rate }
 import ./market { Grade }
 import ./money { Dollars }
 import ./settlement { Backing, Split }
@@ -41,6 +41,8 @@ pub type Office {
   pub readonly backup_threshold: Dollars? = none,
   // A save from before there were limits has a threshold without one, so ask `limit()`.
   backup_limit: Limit? = none,
+  // This is only for the briefing, to say what has changed.
+  pub readonly last_terms: Terms? = none,
   // What has gone on branches and shutters this season.
   pub readonly building: Dollars = 0,
   pub readonly is_selling: Bool = true,
@@ -96,7 +98,7 @@ pub spec fn earned_rate(ledger: [Entry]) -> Int {
   if last.claims.backer > last.backup { min(before + 25, 175) } else { max(before - 10, 100) }
 }
 
-// The backer's rate for this season. It isn't stored, so nothing but the ledger can move it.
+// The backer's rate for this season. It's worked out afresh, so only the ledger can move it.
 pub fn Office.rate(self) -> Rate {
   claim result == (if @is_on_old_terms() { 100 } else { earned_rate(@ledger) })
 
@@ -233,6 +235,7 @@ pub fn Office.record(edit self, entry: Entry, grade: Grade) {
   claim if old @limit() is some(limit) { @limit() == min(limit, largest_limit(@grade)) }
 
   bought = @limit()
+  @last_terms = Terms { grade: @grade, limit: bought, rate: @rate() }
   @cash = @cash + entry.premiums - entry.backup - entry.claims.office
   @building = 0
   @ledger.push(entry)

@@ -1,5 +1,5 @@
 // The backer's terms, as the player meets them.
-import test_tabs { BrowserTab, css, open_tab }
+import test_tabs { BrowserTab, becomes_true, css, open_tab }
 import ./steps {
   back_whole_island, fee_and_odds, figure, open_office, saved_office, skip_the_storms,
   streets_on_card,
@@ -14,6 +14,8 @@ const limit_slider = "The most that the backer pays"
 fn cover(tab: BrowserTab) -> Text { tab.texts(css(".threshold, .limit")).join(" ") }
 
 fn rate(tab: BrowserTab) -> Text { tab.texts(css(".terms"))[0].cut_text("rate is ").1 else "" }
+
+fn news(tab: BrowserTab) -> List<Text> { tab.texts(css(".backer-news")) }
 
 // Each claim's house, and what the office paid, the backer paid and nobody paid.
 fn claim_rows(tab: BrowserTab) -> List<Text> {
@@ -50,6 +52,25 @@ test "once the limit is used up, the office pays alone" {
   expect figure(tab, "Cash") == "$65,507"
 }
 
+test "the report says that the limit is used up from the moment of that claim, and not before" {
+  set_time_limit(120s)
+  tab = back_whole_island(3, "Frigate Cay")
+  tab.set_frame_rate(10)
+  tab.click("Let the storms come")
+  var was_backer_paying = false
+  expect becomes_true(60s, () => {
+    paid = figure(tab, "Paid by your backer")
+    was_backer_paying = was_backer_paying or (paid != "$0" and paid != "$250,000")
+    expect tab.count(css(".used-up")) == Int(paid == "$250,000")
+    paid == "$250,000"
+  })
+
+  expect was_backer_paying and tab.is_visible("Skip to the end")
+  tab.click("Skip to the end")
+  expect tab.texts(css(".used-up"))
+    == ["The claim at 2 Anchor Lane used up your backer's limit of $250,000."]
+}
+
 test "an office with too low a limit goes bankrupt, and its backer still pays" {
   tab = back_whole_island(3, "Frigate Cay")
   tab.type(limit_slider, "1")
@@ -70,14 +91,26 @@ test "a lower grade cuts the limit" {
   tab.click("On to 2028")
   expect figure(tab, "Cash") == "$205,443" and figure(tab, "Grade") == "C"
   expect cover(tab) == "$500,000 $100,000" and tab.attribute(limit_slider, "max") == "2"
+  tab.reload()
+  expect news(tab) == ["At grade C, your limit was cut to $100,000."]
+}
+
+test "a limit that fits the lower grade stands, and the briefing tells of no cut" {
+  tab = back_whole_island(2, "Conch Key")
+  tab.type(threshold_slider, "14")
+  tab.type(limit_slider, "2")
+  skip_the_storms(tab)
+  tab.click("On to 2028")
+  expect figure(tab, "Grade") == "C" and cover(tab) == "$500,000 $100,000" and news(tab) == []
 }
 
 test "the rate rises after the backer pays more than its fee, and then sinks, cover or none" {
   tab = back_whole_island(3, "Frigate Cay")
-  expect rate(tab) == "100%."
+  expect rate(tab) == "100%." and news(tab) == []
   skip_the_storms(tab)
   tab.click("On to 2028")
   expect rate(tab) == "125%." and figure(tab, "Roofs") == "9"
+  expect news(tab) == ["The backer's rate is up from 100% to 125%."]
   expect fee_and_odds(tab) == "−$34,802, 57"
   for _ in 0..2 {
     tab.click("Backup cover")
@@ -88,10 +121,19 @@ test "the rate rises after the backer pays more than its fee, and then sinks, co
   tab.click("Frigate Cay")
   for street in streets_on_card(tab) { tab.click("Drop {street}") }
   tab.click("Backup cover")
-  for (year, expected) in [(2029, "115%."), (2030, "105%."), (2031, "100%."), (2032, "100%.")] {
+  for (year, expected, told) in [
+    (
+      2029,
+      "115%.",
+      "The backer's rate is down from 125% to 115%. Grade A now allows a limit of $400,000.",
+    ),
+    (2030, "105%.", "The backer's rate is down from 115% to 105%."),
+    (2031, "100%.", "The backer's rate is down from 105% to 100%."),
+    (2032, "100%.", ""),
+  ] {
     skip_the_storms(tab)
     tab.click("On to {year}")
-    expect rate(tab) == expected
+    expect rate(tab) == expected and news(tab).join(" ") == told
   }
 }
 
@@ -102,11 +144,12 @@ test "a payout under the fee leaves the rate, and a better grade leaves the limi
   tab.type(threshold_slider, "1")
   expect cover(tab) == "$10,000 $250,000" and figure(tab, "Backer's fee") == "−$19,798"
   skip_the_storms(tab)
-  expect figure(tab, "Paid by your backer") == "$3,725"
+  expect figure(tab, "Paid by your backer") == "$3,725" and tab.count(css(".used-up")) == 0
   tab.click("On to 2028")
   expect figure(tab, "Cash") == "$189,558" and figure(tab, "Grade") == "A"
   expect cover(tab) == "$10,000 $250,000"
   expect tab.texts(css(".terms")) == ["Grade A allows up to $400,000. The backer's rate is 100%."]
+  expect news(tab) == ["Grade A now allows a limit of $400,000."]
 }
 
 test "undo takes back a slide of the limit as one step, apart from the threshold's" {
@@ -137,9 +180,11 @@ test "an old save whose storms are in sight is settled as it was sold" {
   tab = resume_old_save(false)
   expect figure(tab, "Backer's fee") == "−$45,044"
   expect tab.texts(css(".split-figures dd"))[..3] == ["$100,000", "$322,465", "$0"]
+  expect tab.count(css(".used-up")) == 0
   tab.click("On to 2028")
   expect figure(tab, "Cash") == "$120,769" and figure(tab, "Grade") == "A"
   expect cover(tab) == "$100,000 $400,000" and rate(tab) == "125%."
+  expect news(tab)[0] == "The backer's rate is up from 100% to 125%."
 }
 
 test "an old save that's on sale has the largest limit, and keeps it once the storms come" {
@@ -150,4 +195,16 @@ test "an old save that's on sale has the largest limit, and keeps it once the st
   expect tab.texts(css(".split-figures dd"))[..3] == ["$172,465", "$250,000", "$0"]
   tab.click("On to 2028")
   expect figure(tab, "Cash") == "$65,507" and saved_office(tab).limit() == 250_000
+}
+
+test "the help gives the limits and the rate's rule" {
+  tab = open_tab("/")
+  tab.click("How to play")
+  for rule in [
+    "up to $400,000 at grade A, $250,000 at B and $100,000 at C",
+    "rises by 25 points, to at most 175%",
+    "falls by 10, to at least 100%",
+  ] {
+    expect tab.has_text(css(".help"), rule)
+  }
 }

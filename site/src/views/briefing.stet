@@ -1,5 +1,8 @@
 // The card that says what has changed since last season, and what might be worth doing next.
 import ../game
+import ../rules/backer { largest_limit, lowest_rate }
+import ../rules/money { dollars }
+import ../rules/office { Office }
 
 pub view Briefing() {
   live season = game.office.season()
@@ -17,6 +20,7 @@ pub view Briefing() {
     </p>
     <ul>
       if @season > 0 { <li>{price_news(@season)}</li> }
+      for news in backer_news(game.office) { <li class="backer-news">{news}</li> }
       if @offered.is_empty() { <li>"Choose a house on your island, and name a price."</li> }
       if @refusals > 0 {
         <li class="danger">
@@ -45,6 +49,30 @@ pub view Briefing() {
       </button>
     }
   </section>
+}
+
+fn backer_news(office: Office) -> List<Text> {
+  var news = List<Text>()
+
+  // An old save has no record of its last terms, and its seasons were all at the lowest rate.
+  (before, now) = (office.last_terms?.rate else lowest_rate, office.rate())
+  if now != before {
+    news.push(
+      "The backer's rate is {if now > before { "up" } else { "down" }} from {before}% to {now}%."
+    )
+  }
+
+  last = office.last_terms else return news
+  (grade, most) = (office.grade.letter, largest_limit(office.grade))
+  if last.limit is some(limit) and limit > most {
+    news.push("At grade {grade}, your limit was cut to {dollars(most)}.")
+  }
+
+  if most > largest_limit(last.grade) {
+    news.push("Grade {grade} now allows a limit of {dollars(most)}.")
+  }
+
+  news
 }
 
 fn price_news(season: Int) -> Text {

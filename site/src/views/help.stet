@@ -1,5 +1,6 @@
 // The rules, as the player needs them. The children are the list of keys.
 import widgets/dialog
+import ../rules/backer { highest_rate, largest_limit, lowest_rate, rate_fall, rate_rise }
 import ../rules/house { shutter_mph }
 import ../rules/money { dollars }
 import ../rules/outlook { least_backup_fee }
@@ -21,7 +22,13 @@ pub view Help(on.close, children: view()) {
         "The chart tries your customers against {sample_year_count} years: the century on record, and more from the same climate. It's a guide, and a real season can be worse than all of them."
       </Topic>
       <Topic title="Backup">
-        "A backer pays all of a season's claims above the amount that you choose. It charges at least {dollars(least_backup_fee)} a season, and more for customers who'd be hit together, so it pays to spread out."
+        "A backer pays a season's claims above the amount that you choose, until it has paid its limit. The rest are yours again. It charges at least {dollars(least_backup_fee)} a season, and more for customers who'd be hit together, so it pays to spread out."
+      </Topic>
+      <Topic title="The limit">
+        "You can buy up to {dollars(largest_limit(:a))} at grade A, {dollars(largest_limit(:b))} at B and {dollars(largest_limit(:c))} at C. Your limit stands from year to year. A lower grade cuts it to fit, and it never rises by itself."
+      </Topic>
+      <Topic title="The backer's rate">
+        "Its price is multiplied by a rate that begins at {lowest_rate}%. After a season in which it paid more than its fee, that rises by {rate_rise} points, to at most {highest_rate}%. After any other, with or without cover, it falls by {rate_fall}, to at least {lowest_rate}%."
       </Topic>
       <Topic title="Claims">
         "You pay your part in the order that claims come in. Your funds are your cash and premiums, less the backer's fee. If they fall short, you're bankrupt, though the backer still pays its part."

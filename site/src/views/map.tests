@@ -1,6 +1,7 @@
 import test_tabs { BoundingBox, becomes_true, css, open_tab, wait }
-import ../rules/office { Office }
-import ../rules/outcome { play_shrewdly }
+import ../rules/office { Entry, Office }
+import ../rules/outcome { sell_shrewdly }
+import ../rules/settlement { Split }
 import ../rules/world { World }
 import ./steps { color_at, house_pixel, map, open_office, pixel_of, press_at, resume }
 
@@ -45,10 +46,14 @@ test "on a large phone that's held sideways, a finger can choose the westernmost
   expect tab.texts(css(".map-card h2")) == ["Marigold"]
 }
 
-// Its briefing has news of prices, a refusal, a cheap policy, bargains and advice.
+// Its briefing has news of prices, the rate and the limit, a refusal, a cheap policy, bargains and
+// advice.
 fn office_with_long_briefing() -> Office {
   world = World(2)
-  var office = play_shrewdly(2, 2, 50, seasons: 1)
+  var office = Office(2)
+  sell_shrewdly(edit office, world, 2, 50)
+  claims = Split { backer: 1 }
+  office.record(Entry { policies: 12, premiums: 0, backup: 0, building: 0, claims }, :a)
   for house in 28..37 { office.follow(:withdraw(house), world) }
   office.follow(:set_price(38, 99_999), world)
   office.follow(:set_price(39, 9), world)
@@ -57,7 +62,7 @@ fn office_with_long_briefing() -> Office {
 
 test "a card that can't be closed hides no island's sign, in a window of any size" {
   set_time_limit(120s)
-  (office, lines) = each((Office(2), 0), (office_with_long_briefing(), 5))
+  (office, lines) = each((Office(2), 0), (office_with_long_briefing(), 7))
   tab = resume(office)
   expect tab.count(css(".map-card li")) == lines
 

@@ -3,7 +3,7 @@ import ../game
 import ../paint/colors
 import ../playback
 import ../rules/money { dollars, signed_dollars }
-import ../rules/outcome { total_of }
+import ../rules/outcome { Claim, total_of }
 import ../rules/storm { Storm, category }
 import ../rules/world { first_year, season_count }
 import ../selection
@@ -25,6 +25,13 @@ pub view Report() {
   <section aria-label="Claims">
     <h2>{playback.claims.size.with_noun("claim", "claims")}</h2>
     <SplitFigures stages={game.outlook.funds.stages(playback.paid.total())}/>
+    <div role="status">
+      if claim_that_ended_cover() is some(last) {
+        <p class="used-up warning">
+          "The claim at {game.doors[last.loss.house].house.address()} used up your backer's limit of {dollars(playback.paid.backer)}."
+        </p>
+      }
+    </div>
   </section>
   <section aria-label="Result">
     <dl class="figures result">
@@ -58,6 +65,12 @@ pub view Report() {
       <button class="step" autofocus on.click={playback.skip()}>"Skip to the end"</button>
     }
   </footer>
+}
+
+// The claim that used up the backer's limit, once it has struck.
+fn claim_that_ended_cover() -> Claim? {
+  if game.outlook.funds.backing?.limit != playback.paid.backer { return none }
+  playback.claims.last_where(it => it.split.backer > 0)
 }
 
 fn verdict(change_in_cash: Int) -> Str {
