@@ -110,6 +110,15 @@ fn Outlook.hundredth(self) -> Int { @years.size.ceil_div(100) - 1 }
 
 pub fn Outlook.hundred_year(self) -> SampleYear { @years[@hundredth()] }
 
+// That year's claims with this household as a customer, less those without it. They may be
+// different years.
+pub fn Outlook.added_by(self, world: World, door: Door) -> Dollars {
+  own = world.households[door.house.id].risk(door.has_shutters).claims_by_year
+  sign = if door.is_customer() { -1 } else { 1 }
+  otherwise = @years.map(year => year.claimed + sign * own[year.index]).sorted_by(it => -it)
+  sign * (otherwise[@hundredth()] - @hundred_year().claimed)
+}
+
 // How many times worse that year is than it would be if the customers were scattered.
 pub fn Outlook.clustering(self) -> F64? {
   if @scattered[@hundredth()] == 0 { return none }

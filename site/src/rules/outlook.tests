@@ -1,7 +1,7 @@
 import ./door { doors_of, office_after }
 import ./office { Entry, Order }
 import ./settlement { Split }
-import ./world { tiny_world }
+import ./world { World, tiny_world }
 
 const neighbors: List<Order> = [:set_price(0, 3000), :set_price(1, 2000)]
 
@@ -64,6 +64,33 @@ test "an office with no customers risks nothing and pays only the least fee" {
 test "of 500 years, the fifth worst is the one in a hundred" {
   years = List.filled_by(500, index => SampleYear { index })
   expect Outlook { ..outlook_after([]), years }.hundred_year().index == 4
+}
+
+test "a roof adds the difference between two fifth-worst years, whoever insures it now" {
+  (seed, branches) = each((2, 0), (2, 1), (3, 2), (7, 4))
+  world = World(seed)
+  var office = Office(seed)
+  for island in 0..branches { office.follow(:open_branch(island), world) }
+  for door in doors_of(world, office) {
+    if door.house.id % 5 == 0 { office.follow(:fit_shutters(door.house.id), world) }
+    office.follow(door.shrewd_order(), world)
+  }
+
+  doors = doors_of(world, office)
+  outlook = Outlook(world, office, doors)
+  for door in doors {
+    others = doors.filter(it => it.is_customer() and it.house.id != door.house.id)
+    expect outlook.added_by(world, door)
+      == fifth_worst(world, others + [door]) - fifth_worst(world, others)
+  }
+}
+
+fn fifth_worst(world: World, customers: [Door]) -> Int {
+  List
+    .filled_by(500, year => {
+      customers.sum(it => world.households[it.house.id].risk(it.has_shutters).claims_by_year[year])
+    })
+    .sorted()[495]
 }
 
 expect [0, 5, 6, 20, 21].map(ruinous => grade_for(ruinous, 500)) == [:a, :a, :b, :b, :c]

@@ -36,6 +36,12 @@ pub view HouseCard(door: Door) {
       />
       <Figure label="Insurer's grade" value={wanted_grades(door.needs.lowest_grade)}/>
       <Figure class="total" label="Claims in an average year" value={dollars(door.average_claims)}/>
+      <Figure
+        label="Adds to a 1-in-100 year"
+        value={dollars(game.outlook.added_by(game.world, door))}
+        tabindex="0"
+        data-tip="The claims of your 1-in-100 year with this household as a customer, less those without it"
+      />
     </dl>
     if @can_sell { <Pricing door={door}/> }
     <ul class="offers" aria-label="Offers">

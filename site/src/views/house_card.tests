@@ -9,7 +9,8 @@ test "a press on a house shows its needs, and why it chose its insurer" {
   tab = open_tab("/")
   press_at(tab, map, house_pixel(tab, 48))
   expect tab.texts(css(".map-card h2")) == ["1 Nutmeg Lane"]
-  expect tab.texts(css(".map-card dd")) == ["$90,000", "$5,920", "$4,500", "Any", "$4,638"]
+  expect tab.texts(css(".map-card dd"))
+    == ["$90,000", "$5,920", "$4,500", "Any", "$4,638", "$69,930"]
   expect tab.texts(css(".offers b")) == ["$7,150", "$5,180", "$4,910"]
   expect tab.texts(css(".offers small")) == ["Over budget", "Their choice", "High deductible"]
   expect not tab.is_visible("Your price")
@@ -101,4 +102,27 @@ test "shutters are paid for once, lower the claims, and show on the map" {
   expect not tab.is_visible("Fit shutters, $3,800")
   tab.resize(2400, 1800)
   expect color_at(tab, map, house_pixel(tab, 48, x: 7.4, y: 5.0)) == "#0796b5"
+}
+
+fn added_by_three_roofs(tab: BrowserTab) -> List<Text> {
+  var figures = List<Text>()
+  for (island, house) in [
+    ("Conch Key", "1 Nutmeg Lane"), ("Conch Key", "1 Driftwood Walk"), ("Marigold", "1 Ferry Quay"),
+  ] {
+    tab.click(island)
+    tab.click(house)
+    figures.push(figure(tab, "Adds to a 1-in-100 year"))
+  }
+
+  figures
+}
+
+test "each card says what its roof adds to a 1-in-100 year, with a branch or without" {
+  tab = open_office()
+  expect added_by_three_roofs(tab) == ["$69,930", "$100,290", "$42,416"]
+  tab.click("Conch Key")
+  tab.click("Cover Nutmeg Lane")
+  expect added_by_three_roofs(tab) == ["$68,290", "$113,890", "$0"]
+  for step in ["Conch Key", "1 Nutmeg Lane", "Fit shutters, $3,800"] { tab.click(step) }
+  expect figure(tab, "Adds to a 1-in-100 year") == "$37,780"
 }

@@ -14,6 +14,7 @@ pub data HouseholdRow {
   insurer: Text,
   has_shutters: Bool,
   claims: Int,
+  adds: Int,
   top_price: Int?,
   margin: Int?,
 }
@@ -28,6 +29,7 @@ fn row_for(door: Door) -> HouseholdRow {
     insurer: if door.choice is some(offer) { offer.insurer.title } else { "Nobody" },
     has_shutters: door.has_shutters,
     claims: door.average_claims,
+    adds: game.outlook.added_by(game.world, door),
     top_price: door.top_price().map(price => Int(price)),
     margin: door.top_margin(),
   }
@@ -40,6 +42,7 @@ pub view Households() {
     column("insurer", "Insured by", filter: true),
     column("has_shutters", "Shutters"),
     column("claims", "Average claims"),
+    column("adds", "Adds to a 1-in-100 year"),
     column("top_price", "Top price"),
     column("margin", "Margin"),
   ]
@@ -60,6 +63,7 @@ pub view Households() {
           </button>
           "has_shutters" => if row.has_shutters { "Fitted" } else { "–" }
           "claims" => "{dollars(row.claims)}"
+          "adds" => "{dollars(row.adds)}"
           "top_price" => if row.top_price is some(price) {
             {dollars(price)}
           } else {
