@@ -55,8 +55,7 @@ pub fn catch_up() { _ = is_out_of_date() }
 // one `slider` is undone as a single step.
 pub fn give(orders: [Order], slider: Slider? = none) {
   if is_out_of_date() { return }
-  var changed = copy @office
-  for order in orders { changed.follow(order, @world) }
+  changed = @office.after(orders, @world)
   if changed == @office { return }
   if slider is none or slider != @last_slider { @history.record(@office) }
   @last_slider = slider

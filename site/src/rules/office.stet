@@ -198,6 +198,14 @@ pub fn Office.follow(edit self, order: Order, world: World) -> ignorable Bool {
   true
 }
 
+// The office as some orders would leave it. It skips any that it has to refuse.
+pub fn Office.after(self, orders: [Order], world: World) -> Office {
+  var changed = copy self
+  for order in orders { changed.follow(order, world) }
+
+  changed
+}
+
 fn Office.spend(edit self, price: Dollars) -> Bool {
   if price > @cash { return false }
   @cash -= price

@@ -1,9 +1,9 @@
 // What the sample years would do to the office, with the customers that it has now.
 import ./backer { Rate }
-import ./door { Door }
+import ./door { Door, doors_of }
 import ./market { Grade }
 import ./money { Dollars }
-import ./office { Office }
+import ./office { Office, Order }
 import ./settlement { Backing, Funds }
 import ./world { World }
 
@@ -127,6 +127,24 @@ pub fn Outlook.clustering(self) -> F64? {
 
 pub fn Outlook.ruinous_years(self) -> Size {
   @years.count(year => @funds.divide(year.claimed).unpaid > 0)
+}
+
+// What the desk says of the season ahead.
+pub type Odds = bankrupt_in(years: Size) | fee_too_high
+
+pub fn Outlook.odds(self) -> Odds {
+  if @can_afford_backup() { :bankrupt_in(@ruinous_years()) } else { :fee_too_high }
+}
+
+// The odds that some orders would leave, or none if they'd change nothing.
+pub fn foretell(world: World, office: Office, orders: [Order]) -> Odds? {
+  spec pressed = office.after(orders, world)
+  claim (result is none) == (pressed == office)
+  claim if result is some(odds) { odds == Outlook(world, pressed, doors_of(world, pressed)).odds() }
+
+  changed = office.after(orders, world)
+  if changed == office { return none }
+  Outlook(world, changed, doors_of(world, changed)).odds()
 }
 
 // The office's part of an average year's claims, counting what it would fail to pay.

@@ -3,6 +3,7 @@ import ../game
 import ../rules/door { Door, orders_to_cover }
 import ../rules/money { dollars }
 import ../rules/office { Order }
+import ../rules/outlook { foretell }
 import ../selection
 import ./parts { Card, Figure }
 
@@ -20,7 +21,7 @@ pub view IslandCard(index: Size) {
     }
     if @has_branch {
       <p class="hint">
-        "Choose a house to set its price. Cover asks the top price all along a street, and skips any house that would pay less than it claims."
+        "Choose a house to set its price. Cover asks the top price all along a street, and skips any house that would pay less than it claims. Each button says how many bankrupt years it would leave."
       </p>
     }
   </Card>
@@ -68,24 +69,40 @@ view Street(doors: [Door]) {
           "{door.house.number}"
         </button>
       }
-      if doors[0].has_branch {
-        <button
-          class="small cover"
-          aria-label="Cover {@name}"
-          disabled={not game.office.is_selling}
-          on.click={game.give(orders_to_cover(doors))}
-        >
-          "Cover"
-        </button>
-        <button
-          class="small ghost"
-          aria-label="Drop {@name}"
-          disabled={not game.office.is_selling or doors.all(door => door.asking_price() is none)}
-          on.click={game.give(doors.map(door => Order.withdraw(door.house.id)))}
-        >
-          "Drop"
-        </button>
-      }
     </div>
+    if doors[0].has_branch {
+      <div class="street-buttons">
+        <StreetButton verb="Cover" street={@name} orders={orders_to_cover(doors)}/>
+        <StreetButton
+          verb="Drop"
+          street={@name}
+          orders={doors.map(door => Order.withdraw(door.house.id))}
+          is_idle={doors.all(door => door.asking_price() is none)}
+        />
+      </div>
+    }
   </div>
+}
+
+// It foretells the very orders that it gives.
+view StreetButton(verb: Str, street: Str, orders: [Order], is_idle: Bool = false) {
+  live id: HtmlName = "foretold-{verb}-{street.replace(" ", "-")}"
+  live odds = foretell(game.world, game.office, orders)
+
+  <button
+    class="small"
+    aria-label="{verb} {street}"
+    aria-describedby={@id}
+    disabled={not game.office.is_selling or is_idle}
+    on.click={game.give(orders)}
+  >
+    {verb}
+    <small id={@id} class="foretold" class.danger={@odds == :fee_too_high}>
+      match @odds {
+        some(:bankrupt_in(years)) => "{years.with_noun("bankrupt year", "bankrupt years")}"
+        some(:fee_too_high) => "Can't afford the fee"
+        none => ""
+      }
+    </small>
+  </button>
 }

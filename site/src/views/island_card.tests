@@ -1,6 +1,8 @@
-import test_tabs { css, open_tab }
+import random
+import test_tabs { BrowserTab, css, open_tab }
+import ../rules/office { Order }
 import ../rules/world { World }
-import ./steps { figure, open_office }
+import ./steps { figure, open_office, overstretched_office, resume, saved_office, skip_the_storms }
 
 with test_tabs
 
@@ -48,4 +50,59 @@ test "each branch costs more, until the office can't afford one" {
 
   tab.click("Petite Anse")
   expect figure(tab, "Cash") == "$50,000" and tab.is_disabled("Open a branch for $100,000")
+}
+
+fn foretold(tab: BrowserTab, button: Str) -> Text {
+  tab.texts(css("[aria-label='{button}'] .foretold")).join("")
+}
+
+test "Cover and Drop foretell the bankrupt years, unless they'd change nothing" {
+  tab = open_office()
+  tab.click("Cover Nutmeg Lane")
+  buttons = [
+    "Cover Driftwood Walk",
+    "Cover Skiff Street",
+    "Drop Nutmeg Lane",
+    "Cover Nutmeg Lane",
+    "Drop Skiff Street",
+  ]
+  expect buttons.map(it => foretold(tab, it))
+    == ["23 bankrupt years", "15 bankrupt years", "0 bankrupt years", "", ""]
+  tab.click("Backup cover")
+  expect buttons[..2].map(it => foretold(tab, it)) == ["7 bankrupt years", "1 bankrupt year"]
+
+  skip_the_storms(tab)
+  tab.click("Conch Key")
+  expect buttons.all(it => tab.is_disabled(it) and foretold(tab, it) == "")
+}
+
+test "whatever a button foretells, the desk shows once it's pressed" {
+  set_time_limit(120s)
+  var rng = random.new(1), seen = Set<Text>()
+
+  // This office is so short of cash that giving policies away puts the fee out of reach.
+  shutters = List.filled_by(5, id => Order.fit_shutters(id))
+  for _ in 0..10 {
+    free_policies = List.filled_by(16, i => Order.set_price(43 + i, 0)).filter(_ => rng.chance(0.7))
+    backup = [Order.set_backup([0, 25_000][rng.below(2)]), :set_limit(50_000 * (1 + rng.below(5)))]
+    tab = resume(overstretched_office(free_policies + backup + shutters))
+    tab.click("Conch Key")
+    for _ in 0..3 {
+      button = "{["Cover", "Drop"][rng.below(2)]} {["Driftwood Walk", "Nutmeg Lane", "Skiff Street"][rng.below(3)]}"
+      (told, before) = (foretold(tab, button), saved_office(tab))
+      if tab.is_enabled(button) { tab.click(button) }
+      expect told.is_empty() == (saved_office(tab) == before)
+      if told == "Can't afford the fee" {
+        expect tab.has_text(css("[role=alert].danger"), "You can't afford the backer's fee")
+      } else if not told.is_empty() {
+        expect tab.is_visible("You'd go bankrupt in {told.cut(' ').0} of 500 sample years.")
+      }
+
+      seen.add(if told.contains("bankrupt") { "years" } else { told })
+    }
+
+    tab.close()
+  }
+
+  expect seen == Set.of(["years", "Can't afford the fee", ""])
 }

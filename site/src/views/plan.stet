@@ -111,15 +111,14 @@ view Forecast() {
 }
 
 view Odds() {
-  live ruinous = game.outlook.ruinous_years()
   live grade = game.outlook.next_grade()
 
-  if game.outlook.can_afford_backup() {
+  if game.outlook.odds() is :bankrupt_in(ruinous) {
     <p class="odds" role="status">
       <b
-        class={if @ruinous == 0 { "success" } else if @grade == :a { "warning" } else { "danger" }}
+        class={if ruinous == 0 { "success" } else if @grade == :a { "warning" } else { "danger" }}
       >
-        "You'd go bankrupt in {@ruinous} of {sample_year_count} sample years."
+        "You'd go bankrupt in {ruinous} of {sample_year_count} sample years."
       </b>
       if game.office.season() + 1 < season_count {
         <span class="hint">"Running that risk earns grade {@grade.letter} for next season."</span>
