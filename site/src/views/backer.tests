@@ -13,7 +13,7 @@ const limit_slider = "The most that the backer pays"
 // The threshold, and then the limit.
 fn cover(tab: BrowserTab) -> Text { tab.texts(css(".threshold, .limit")).join(" ") }
 
-fn rate(tab: BrowserTab) -> Text { tab.texts(css(".terms"))[0].cut_text("rate is ").1 else "" }
+fn rate(tab: BrowserTab) -> Text { figure(tab, "Backer's rate") }
 
 fn news(tab: BrowserTab) -> List<Text> { tab.texts(css(".backer-news")) }
 
@@ -27,7 +27,7 @@ test "a lower limit costs less and leaves more bankrupt years, and the grade cap
   tab = back_whole_island(2, "Conch Key")
   expect cover(tab) == "$100,000 $250,000" and figure(tab, "Premiums") == "+$49,773"
   expect fee_and_odds(tab) == "−$24,719, 9"
-  expect tab.has_text(css(".terms"), "Grade B allows up to $250,000.")
+  expect figure(tab, "Most that grade B allows") == "$250,000"
   for (key, limit, expected) in [
     ("home", "$50,000", "−$7,278, 24"),
     ("left", "$50,000", "−$7,278, 24"),
@@ -106,15 +106,15 @@ test "a limit that fits the lower grade stands, and the briefing tells of no cut
 
 test "the rate rises after the backer pays more than its fee, and then sinks, cover or none" {
   tab = back_whole_island(3, "Frigate Cay")
-  expect rate(tab) == "100%." and news(tab) == []
+  expect rate(tab) == "100%" and news(tab) == []
   skip_the_storms(tab)
   tab.click("On to 2028")
-  expect rate(tab) == "125%." and figure(tab, "Roofs") == "9"
+  expect rate(tab) == "125%" and figure(tab, "Roofs") == "9"
   expect news(tab) == ["The backer's rate is up from 100% to 125%."]
   expect fee_and_odds(tab) == "−$34,802, 57"
   for _ in 0..2 {
     tab.click("Backup cover")
-    expect rate(tab) == "125%."
+    expect rate(tab) == "125%"
   }
 
   expect fee_and_odds(tab) == "−$34,802, 57"
@@ -124,12 +124,12 @@ test "the rate rises after the backer pays more than its fee, and then sinks, co
   for (year, expected, told) in [
     (
       2029,
-      "115%.",
+      "115%",
       "The backer's rate is down from 125% to 115%. Grade A now allows a limit of $400,000.",
     ),
-    (2030, "105%.", "The backer's rate is down from 115% to 105%."),
-    (2031, "100%.", "The backer's rate is down from 105% to 100%."),
-    (2032, "100%.", ""),
+    (2030, "105%", "The backer's rate is down from 115% to 105%."),
+    (2031, "100%", "The backer's rate is down from 105% to 100%."),
+    (2032, "100%", ""),
   ] {
     skip_the_storms(tab)
     tab.click("On to {year}")
@@ -148,7 +148,7 @@ test "a payout under the fee leaves the rate, and a better grade leaves the limi
   tab.click("On to 2028")
   expect figure(tab, "Cash") == "$189,558" and figure(tab, "Grade") == "A"
   expect cover(tab) == "$10,000 $250,000"
-  expect tab.texts(css(".terms")) == ["Grade A allows up to $400,000. The backer's rate is 100%."]
+  expect figure(tab, "Most that grade A allows") == "$400,000" and rate(tab) == "100%"
   expect news(tab) == ["Grade A now allows a limit of $400,000."]
 }
 
@@ -183,7 +183,7 @@ test "an old save whose storms are in sight is settled as it was sold" {
   expect tab.count(css(".used-up")) == 0
   tab.click("On to 2028")
   expect figure(tab, "Cash") == "$120,769" and figure(tab, "Grade") == "A"
-  expect cover(tab) == "$100,000 $400,000" and rate(tab) == "125%."
+  expect cover(tab) == "$100,000 $400,000" and rate(tab) == "125%"
   expect news(tab)[0] == "The backer's rate is up from 100% to 125%."
 }
 
@@ -206,5 +206,24 @@ test "the help gives the limits and the rate's rule" {
     "falls by 10, to at least 100%",
   ] {
     expect tab.has_text(css(".help"), rule)
+  }
+}
+
+test "the desk's forecast stays in view, and neither slider is hidden when the keys reach it" {
+  tab = back_whole_island(2, "Conch Key")
+  footer = css(".desk > footer")
+  expect not tab.bounding_box(css(".forecast")).overlaps(tab.bounding_box(footer))
+  for (width, height) in [(1000, 541), (1280, 620), (390, 800), (320, 568), (568, 320)] {
+    tab.resize(width, height)
+    tab.focus("Map the worst")
+    for _ in 0..2 { tab.press("tab") }
+    for slider in [threshold_slider, limit_slider] {
+      tab.press("tab")
+      box = tab.bounding_box(slider)
+      expect tab.is_focused(slider) and box.y >= 0.0
+      expect box.y + box.height <= tab.bounding_box(footer).y
+    }
+
+    expect not tab.overflows_horizontally(css("html"))
   }
 }

@@ -50,7 +50,7 @@ pub view Households() {
   live table =
     data_table.table(@rows, row => "{row.id}", @columns, default_sort: "-margin", selectable: true)
 
-  <div class="sheet-of-figures">
+  <div class="sheet-of-figures households">
     <DataTable
       table={@table}
       label="Households"

@@ -86,9 +86,10 @@ view Backup() {
         "For a fee, a backer takes over the season's claims above an amount that you choose, up to a limit."
       </p>
     }
-    <p class="hint terms">
-      "Grade {game.office.grade.letter} allows up to {dollars(@most)}. The backer's rate is {game.office.rate()}%."
-    </p>
+    <dl class="figures terms">
+      <Figure label="Most that grade {game.office.grade.letter} allows" value={dollars(@most)}/>
+      <Figure label="Backer's rate" value="{game.office.rate()}%"/>
+    </dl>
   </section>
 }
 

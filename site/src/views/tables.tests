@@ -12,6 +12,8 @@ test "households are listed with the best margin first, and each leads to its ca
   expect tab.count(css("tbody button.link")) == 16
   expect tab.texts(css("tbody tr:first-child > *"))[1..]
     == ["2 Driftwood Walk", "Conch Key", "Nobody", "–", "$9,410", "$146,702", "$13,160", "+$3,750"]
+  table = tab.bounding_box(css(".households table"))
+  expect table.x + table.width <= tab.bounding_box(css(".desk")).x
   tab.click("2 Driftwood Walk")
   expect tab.is_visible("Ask top price, $13,160")
 }
