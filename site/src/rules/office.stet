@@ -86,6 +86,13 @@ pub fn Office.limit(self) -> Limit? {
 
 // The backup cover that the office wants this season.
 pub fn Office.backing(self) -> Backing? {
+  claim result?.threshold == @backup_threshold
+  claim if @limit() is some(limit) {
+    result?.limit == Dollars(limit)
+  } else {
+    result?.limit is none
+  }
+
   Backing { threshold: try @backup_threshold, limit: @limit().map(it => Dollars(it)) }
 }
 
@@ -144,7 +151,8 @@ spec fn has_followed(before: Office, after: Office, order: Order, world: World) 
         backup_threshold: threshold,
         backup_limit: after.backup_limit,
       })
-    :set_limit(limit) => identical(after, Office { ..before, backup_limit: limit })
+    :set_limit(limit) =>
+      after.limit() == limit and identical(after, Office { ..before, backup_limit: limit })
   }
 }
 
@@ -221,6 +229,8 @@ pub fn Office.stop_selling(edit self) {
   claim if old @is_selling and @backing() is some(backing) {
     backing.limit is some(limit) and limit <= largest_limit(@grade)
   }
+
+  claim if old @is_selling { not @is_on_old_terms() }
 
   if @is_selling { @backup_limit = @limit() }
   @is_selling = false

@@ -1,4 +1,5 @@
 // What a season's storms really do.
+import ./backer { largest_limit }
 import ./door { Door, doors_of }
 import ./money { Dollars }
 import ./office { Entry, Office }
@@ -174,6 +175,12 @@ pub fn outcome_of(world: World, office: Office) -> Outcome? {
   // The backer never pays a dollar in a season for which it was paid less than $1,000.
   claim if result is some(outcome) and outcome.claims.sum(it => it.split.backer) > 0 {
     Outlook(world, office, doors_of(world, office)).backup_paid >= 1000
+  }
+
+  // Nor does it pay more than the office's grade allows, unless an old save bought it with no
+  // limit.
+  claim if result is some(outcome) and not office.is_on_old_terms() {
+    outcome.claims.sum(it => it.split.backer) <= largest_limit(office.grade)
   }
 
   if office.is_selling or office.is_finished() { return none }

@@ -140,7 +140,12 @@ pub fn Outlook.odds(self) -> Odds {
 pub fn foretell(world: World, office: Office, orders: [Order]) -> Odds? {
   spec pressed = office.after(orders, world)
   claim (result is none) == (pressed == office)
-  claim if result is some(odds) { odds == Outlook(world, pressed, doors_of(world, pressed)).odds() }
+  claim if result is some(odds) {
+    odds == Outlook(world, pressed, doors_of(world, pressed)).odds()
+  }
+
+  // Once the storms are in sight, nothing is foretold.
+  claim office.is_selling or result is none
 
   changed = office.after(orders, world)
   if changed == office { return none }

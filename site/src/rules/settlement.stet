@@ -85,6 +85,7 @@ pub fn Funds.settle(self, amounts: [Dollars]) -> List<Split> {
   var earlier: Dollars = 0
   for amount in amounts {
     invariant splits.sum(split => split.office) == @divide(earlier).office
+    invariant splits.sum(split => split.backer) == @divide(earlier).backer
     invariant splits.sum(split => split.unpaid) == @divide(earlier).unpaid
 
     splits.push(@divide_next(earlier, amount))

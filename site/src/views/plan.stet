@@ -116,9 +116,7 @@ view Odds() {
 
   if game.outlook.odds() is :bankrupt_in(ruinous) {
     <p class="odds" role="status">
-      <b
-        class={if ruinous == 0 { "success" } else if @grade == :a { "warning" } else { "danger" }}
-      >
+      <b class={if ruinous == 0 { "success" } else if @grade == :a { "warning" } else { "danger" }}>
         "You'd go bankrupt in {ruinous} of {sample_year_count} sample years."
       </b>
       if game.office.season() + 1 < season_count {
