@@ -62,7 +62,6 @@ h2, h3 { font-family: var(--font-heading); letter-spacing: 0 }
   display: flex;
   flex-direction: column;
   overflow-y: auto;
-  scroll-padding-bottom: 8rem;
   border-left: 1px solid var(--border);
   background: var(--card);
   outline: none;
@@ -79,10 +78,13 @@ h2, h3 { font-family: var(--font-heading); letter-spacing: 0 }
 .split-bar { display: flex; height: 10px; overflow: hidden; border-radius: 5px; background: var(--accent) }
 
 .sheet-of-figures { display: grid; grid-template-columns: minmax(0, 1fr); grid-auto-rows: max-content; gap: 12px; height: 100%; overflow-y: auto; padding: 16px }
-.households :is(td, th) { padding-inline: 6px }
-.households td .link { white-space: nowrap }
-.households th, .households th * { white-space: normal; line-height: 1.15 }
-.households th button { text-align: inherit }
+/* All the columns fit beside the desk. On a phone the rows are cards, whose padding holds labels. */
+@media (min-width: 901px) {
+  .households :is(td, th) { padding-inline: 6px }
+  .households td .link { white-space: nowrap }
+  .households th, .households th * { white-space: normal; line-height: 1.15 }
+  .households th button { text-align: inherit }
+}
 .bulk-actions {
   position: sticky;
   bottom: 0;

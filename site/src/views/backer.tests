@@ -50,6 +50,7 @@ test "once the limit is used up, the office pays alone" {
   expect rows[7] == "2 Anchor Lane $32,499 $15,315 $0"
   expect tab.texts(css(".split-figures dd")) == ["$172,465", "$250,000", "$0", "$422,465"]
   expect figure(tab, "Cash") == "$65,507"
+  expect tab.bounding_box(css(".storms")).y > tab.bounding_box(css(".desk")).y
 }
 
 test "the report says that the limit is used up from the moment of that claim, and not before" {

@@ -19,7 +19,7 @@ pub view Help(on.close, children: view()) {
         "They're fixed before you sell anything. The eye is calm, but the only way into it is through the ring. Strong walls and sheltered streets help, and shutters take {shutter_mph} mph off the wind for good."
       </Topic>
       <Topic title="Bad years">
-        "The chart tries your customers against {sample_year_count} years: the century on record, and more from the same climate. It's a guide, and a real season can be worse than all of them. Each house's card says what it adds to your 1-in-100 year, which is less if it's far from your other roofs. Cover and Drop say how many bankrupt years they'd leave."
+        "The chart tries your customers against {sample_year_count} years: the century on record, and more from the same climate. It's a guide, and a real season can be worse than all of them."
       </Topic>
       <Topic title="Backup">
         "A backer pays a season's claims above the amount that you choose, until it has paid its limit. The rest are yours again. It charges at least {dollars(least_backup_fee)} a season, and more for customers who'd be hit together, so it pays to spread out."
@@ -29,6 +29,9 @@ pub view Help(on.close, children: view()) {
       </Topic>
       <Topic title="The backer's rate">
         "Its price is multiplied by a rate that begins at {lowest_rate}%. After a season in which it paid more than its fee, that rises by {rate_rise} points, to at most {highest_rate}%. After any other, with or without cover, it falls by {rate_fall}, to at least {lowest_rate}%."
+      </Topic>
+      <Topic title="Choosing roofs">
+        "A house's card says what it adds to your 1-in-100 year: that year's claims with it, less those without. Cover and Drop say how many bankrupt years they'd leave."
       </Topic>
       <Topic title="Claims">
         "You pay your part in the order that claims come in. Your funds are your cash and premiums, less the backer's fee. If they fall short, you're bankrupt, though the backer still pays its part."
