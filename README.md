@@ -39,24 +39,34 @@ The game is saved in the browser. A chain's number, under New game, always bring
 **Every claim divides into whole dollars paid by you, paid by your backer or left unpaid.** Claims are paid in the order that the wind struck, and a bankruptcy's shortfall isn't shared. You owe the season's claims up to the threshold, the backer pays the next ones up to its limit, and you owe all the rest. One claim may cross both lines. The backer pays its part even if you go bankrupt, so it can pay a later household in full while an earlier one gets nothing.
 - Proved: each customer claims once for each storm whose damage is above its deductible, for the difference. Nobody else claims.
 - Proved: claims go storm by storm, then by the moment that the wind struck, and then by house id. The office pays nothing on a claim while an earlier one is short.
-- Proved: the three parts are never negative, and add up to the claim. After each claim, the backer has paid exactly what's above the threshold, the office hasn't paid more than it has, and nobody has gone unpaid while it has a dollar left.
-- Proved: the office's funds are its cash and its customers' premiums, less the backer's fee. There's a backer, at the threshold that the player chose, just when one was chosen and its whole fee is paid. Otherwise nothing is paid.
+- Proved: the three parts are never negative, and add up to the claim. After each claim, the backer has paid exactly the season's claims above the threshold, or the limit that was bought, whichever is less. The office hasn't paid more than it has, and nobody has gone unpaid while it has a dollar left.
+- Proved: the office's funds are its cash and its customers' premiums, less the backer's fee. There's a backer, at the threshold and limit that the player chose, just when one was chosen and its whole fee is paid. Otherwise nothing is paid.
 - Proved: closing a season adds one entry to the ledger, with that season's premiums, fee and division of claims. The cash always agrees with the ledger. The office goes bankrupt just when a claim is left short, and no other method that a handler may call changes the ledger. A handler can still replace the whole office, as Undo and New game do.
 - Only tested: the wind that a house feels, the moment that it strikes, and how much damage it does. The proofs above take those as they're given. The report and the ledger get their claims from the same function, `outcome_of`, but that the page draws them rightly is only tested.
 
 **No season starts with a larger limit than the office's grade allows.** The limit is the most that the backer pays in a season. It goes in steps of $50,000, from $50,000 up to $400,000 at grade A, $250,000 at B and $100,000 at C. Switching the cover on starts at the most allowed. The limit then stands from season to season, is cut to fit a lower grade, and never rises by itself.
+- Proved: when selling stops, any cover has a limit, which is the one that it had on sale and is no more than the grade allows. The backer never pays more than the grade allows, except in an old save's season, as below.
+- Proved: a limit is taken just when the office is selling, the cover is on and the grade allows it. Switching on starts at the most allowed, and moving the threshold leaves the limit alone. The next season's is the same, or the most that its grade allows if that's less.
+- Only tested: the three grades' amounts, the slider, Undo, and what the desk, the briefing and the report say. So is the order of a bar's parts.
 
 **The backer's rate follows from the ledger alone.** It begins at 100%. After a season in which the backer paid more than that season's fee, it rises by 25 points, to at most 175%. After any other, with or without cover, it falls by 10, to at least 100%. The fee is the price of the risk times the rate, rounded up, or the least fee if that's more.
+- Proved: the rate is what that rule gives over the whole ledger, and the fee follows from it in that way. The one exception is an old save's season, as below.
+- Only tested: the price of the risk.
 
 **A save from before there were limits keeps its islands, storms, cash and ledger.** If its storms are in sight, that season is settled as it was sold: with no limit, at 100%. Once it's on sale, any cover starts at the most that its grade allows, and its rate is what its whole ledger has earned.
+- Proved: a season whose cover has no limit is charged at 100%, and no season that starts now is such a one.
+- Only tested: that an old save is read that way, on one that the last version wrote.
 
 **What Cover or Drop foretells is what the desk shows once it's pressed.** That's the number of bankrupt years, or that the fee couldn't be afforded. A button that would change nothing shows nothing.
+- Proved: the forecast for some orders is the odds of the office that they'd leave, from the same functions that the page uses to give orders and to fill the desk. There's none just when the orders would change nothing, as when selling has stopped.
+- Only tested: that each button foretells the orders that it gives, and the counting of bankrupt years.
+- A limit: in a tab that has missed another's move, a press only catches up with that move.
 
-**What a roof adds to a 1-in-100 year** is all the claims of that year with the household as a customer, less those of the 1-in-100 year without it. The two may be different years.
+**What a roof adds to a 1-in-100 year** is all the claims of that year with the household as a customer, less those of the 1-in-100 year without it. The two may be different years. It's only tested, against plain sums for every house of four offices.
 
 **The backer never pays a dollar in a season for which it was paid less than $1,000.** That's its least fee, for each season that the cover is on, even with no customers. A save from before there was a least fee keeps its ledger as it was, and a season that it hasn't closed is settled at today's fee, or with no backer if the office can't pay that.
-- Proved: that holds of each season's outcome, and of each entry that's added to the ledger. The fee is the price of the risk or $1,000, whichever is more.
-- Only tested: the price of the risk, and that the page won't start a season whose fee can't be afforded.
+- Proved: that holds of each season's outcome, and of each entry that's added to the ledger.
+- Only tested: that the page won't start a season whose fee can't be afforded.
 
 **Every storm is on show before its first claim strikes, and until its last has,** unless the player skips ahead, reloads or has asked for less motion.
 - Proved: the part of a track that's shown has room, on each side of each claim's moment, for the storm's fade and for the longest step between two frames.
@@ -64,13 +74,17 @@ The game is saved in the browser. A chain's number, under New game, always bring
 
 It's also proved that the wind is calm in the eye and at its peak in the ring, that calm wind does no damage, that one storm's claim is never more than the house is worth, and that shutters never add damage. The eye spares no house, since the ring passes over it first. The proofs cover calls that return, and don't rule out a panic.
 
-One rule is checked at run time: a save whose cash doesn't agree with its ledger is refused as it's read. The player is told, and gets a new game. Nothing checks that a save was reached by fair play.
+A save is checked as it's read, and refused if its cash doesn't agree with its ledger, or its limit is one that its grade couldn't buy. The player is told, and gets a new game. Nothing checks that a save was reached by fair play.
 
 Everything else is only tested: the islands, the sample years and their chart, and all that the page shows. The page tests read back figures, tables and pixels of the canvases. rules/model.tests plays generated games beside a plain model, in a small world where no two seasons are alike.
 
 ## Choices where the brief is silent
 
 - The threshold and the limit are on a season's total.
+- Switching the backup off forgets both, so switching it on again starts at $100,000 and the largest limit.
+- The briefing tells of a changed rate and a newly allowed limit even with the cover off. It doesn't call an old save's first limit a cut.
+- Cover and Drop foretell whenever they'd change an offer, even if the bankrupt years would stay the same.
+- The chart's dashed line is the amount of your funds. A bar's red begins higher, by what the backer has paid below it.
 - A house is mended between storms, and its deductible applies to each one. Your offer always has the largest deductible that the household accepts.
 - The 500 sample years are the century on record and 400 more from the same climate. None is a season that you'll play.
 - The price of the risk is 110% of the backer's average payout over those years, within its limit, plus 14% of that payout's standard deviation.
