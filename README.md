@@ -25,6 +25,12 @@ The game is saved in the browser. A chain's number, under New game, always bring
 - Only tested: the answer to that, that the page uses its office's own world, and that a reload, Undo or a second tab can't take back a storm while the browser can save. That a save outlasts a killed browser was only tried by hand.
 - A limit: a browser that can't save says so and plays on. A reload or a second tab then has the last save, which may be from before a storm, and whichever tab next saves wins.
 
+**Undo takes back the last press that changed the game, but never a storm.** Each press goes back one more step, newest first: a price, a branch, shutters, the backup, "On to" the next year, "Close the books", or a new game from any of its three buttons. A slide is one step, and looking around is none. "Let the storms come" can't be taken back, or the player could sell knowing the storms, so it makes Undo forget the earlier steps, as a reload or another tab's move does. There's no Redo.
+
+**After Undo, every figure is what it was before the press that was taken back.** The game is saved as after any other move. A report comes back whole, with its storms on the map, and they don't play again.
+
+**A season that's reopened and closed again is in the ledger once, with the same figures.**
+
 **No season starts while the price field shows something that the office can't take as a price.** A price is a whole number of dollars, which may begin with one dollar sign and have commas as the page writes them, in any browser's language. An empty field withdraws the offer. Anything else changes no price, and the card says so for as long as it's there. Asking for the storms then brings the field into view, with the focus. Setting or withdrawing that house's price in another way replaces the text, and leaving the card drops it.
 - Proved: no handler stops the selling without first finding that the field in its own tab isn't mistyped.
 - Only tested: which text is a price and which is mistyped, that a season starts at the price that was typed, and what the card shows.
