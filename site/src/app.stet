@@ -34,13 +34,18 @@ live commands: List<shortcuts.Command<Command>> = [
   shortcuts.Command { id: :help, label: "Show this help", keys: "?" },
 ]
 
+// A report or an ending comes back as it is after a reload, with no card over its storms.
+fn take_back() {
+  if game.take_back() and not game.office.is_selling { selection.choose(none) }
+}
+
 view Page() {
   var listener = shortcuts.Listener()
   var shows_help = false
 
   fn run(command: Command) {
     match command {
-      :undo => game.take_back()
+      :undo => take_back()
       :close_card => if selection.screen == :map { selection.choose(none) }
       :help => @shows_help = true
     }
@@ -50,7 +55,7 @@ view Page() {
     class="game dark"
     on.keydown={if @listener.press(event, @commands) is some(command) { run(command) }}
   >
-    <TopBar on.help={run(:help)}/>
+    <TopBar on.undo={run(:undo)} on.help={run(:help)}/>
     <main>
       <tabs.Panel id="screens">
         match selection.screen {

@@ -24,8 +24,9 @@ test "undo never goes back past a storm" {
   skip_the_storms(tab)
   tab.press("control+z")
   tab.click("On to 2028")
-  tab.press("control+z")
+  for _ in 0..2 { tab.press("control+z") }
   expect tab.is_disabled("Undo") and figure(tab, "Cash") == "$205,631"
+  expect tab.is_visible("The storms of 2027")
 }
 
 test "a tab that missed the start of a season can't turn the game back" {

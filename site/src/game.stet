@@ -14,7 +14,7 @@ pub type Slider = price(house: Size) | threshold | limit
 var history = undo.History<Office>.new()
 var last_slider: Slider? = none
 
-pub live can_undo = @office.is_selling and @history.can_undo()
+pub live can_undo = @history.can_undo()
 
 // In any other area, a browser that's killed can lose its last minute, and take back a storm.
 live saved =
@@ -51,23 +51,32 @@ fn is_out_of_date() -> Bool {
 
 pub fn catch_up() { _ = is_out_of_date() }
 
-// Gives the office some orders, of which it skips any that it has to refuse. A run of orders from
-// one `slider` is undone as a single step.
+// Saves a move that Undo can take back. A run of moves from one `slider` is a single step, and a
+// move that changes nothing is none.
+fn move_to(next: Office, slider: Slider? = none) {
+  if next != @office {
+    if slider is none or slider != @last_slider { @history.record(@office) }
+    @last_slider = slider
+  }
+
+  @saved.set(next)
+}
+
+// Gives the office some orders, of which it skips any that it has to refuse.
 pub fn give(orders: [Order], slider: Slider? = none) {
   if is_out_of_date() { return }
   changed = @office.after(orders, @world)
-  if changed == @office { return }
-  if slider is none or slider != @last_slider { @history.record(@office) }
-  @last_slider = slider
-  @saved.set(changed)
+  if changed != @office { move_to(changed, slider: slider) }
 }
 
-pub fn take_back() {
-  if is_out_of_date() { return }
+// Returns false if it took nothing back.
+pub fn take_back() -> Bool {
+  if is_out_of_date() { return false }
   var earlier = copy @office
-  if not @can_undo or not @history.undo(edit earlier) { return }
+  if not @history.undo(edit earlier) { return false }
   @last_slider = none
   @saved.set(earlier)
+  true
 }
 
 fn forget_history() {
@@ -88,7 +97,7 @@ pub fn close_books() {
   if is_out_of_date() { return }
   var closed = copy @office
   close_season(edit closed, @world)
-  @saved.set(closed)
+  move_to(closed)
 }
 
 pub fn start_over(new_seed: Seed) {

@@ -9,7 +9,7 @@ import ../selection { Screen }
 import ./new_game { NewGameDialog }
 import ./parts { Figure }
 
-pub view TopBar(on.help) {
+pub view TopBar(on.undo, on.help) {
   var is_starting_over = false
   live season = game.office.season()
 
@@ -36,7 +36,7 @@ pub view TopBar(on.help) {
         aria-label="Undo"
         data-tip="Undo"
         disabled={not game.can_undo}
-        on.click={game.take_back()}
+        on.click={on.undo()}
       >
         <Icon name={icons.undo_2}/>
       </button>
