@@ -34,9 +34,11 @@ live commands: List<shortcuts.Command<Command>> = [
   shortcuts.Command { id: :help, label: "Show this help", keys: "?" },
 ]
 
-// A report or an ending comes back as it is after a reload, with no card over its storms.
+// A report, an ending or another chain comes back as after a reload: on the map, with no card.
 fn take_back() {
-  if game.take_back() and not game.office.is_selling { selection.choose(none) }
+  seed = game.office.seed
+  if not game.take_back() { return }
+  if not game.office.is_selling or game.office.seed != seed { selection.choose(none) }
 }
 
 view Page() {

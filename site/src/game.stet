@@ -102,6 +102,5 @@ pub fn close_books() {
 
 pub fn start_over(new_seed: Seed) {
   if is_out_of_date() { return }
-  forget_history()
-  @saved.set(Office(new_seed))
+  move_to(Office(new_seed))
 }

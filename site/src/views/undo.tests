@@ -1,6 +1,7 @@
 // Undo, on the buttons that close a season or a game.
 import test_tabs { BrowserTab, css, open_tab, wait }
 import ../rules/outcome { play_shrewdly }
+import ../rules/world { Seed }
 import ./steps {
   back_whole_island, color_at, figure, house_pixel, map, open_office, resume, saved_office,
   skip_the_storms,
@@ -112,4 +113,100 @@ test "with nothing to take back, undo's key leaves the storms and the card alone
   tab.press("control+z")
   expect tab.is_disabled("Undo") and figure(tab, "Roofs") == "5"
   expect tab.is_visible("Skip to the end") and tab.is_visible("1 Nutmeg Lane")
+}
+
+fn start_new_game(tab: BrowserTab, chain: Seed) {
+  tab.click("New game")
+  tab.type(css("dialog input"), "{chain}")
+  tab.click("Start")
+}
+
+test "undo brings back a finished game, and then its last report" {
+  button = each("Sail for new islands", "Face the same storms again")
+  tab = back_whole_island(3, "Frigate Cay")
+  tab.type("The most that the backer pays", "1")
+  skip_the_storms(tab)
+  tab.click("Close the books")
+  tab.click(button)
+  expect standing(tab) == "2027 $200,000 0 B" and ledger_cash(tab) == []
+
+  tab.click("Undo")
+  expect tab.is_visible("Blown away") and tab.is_visible("Frigate Cay")
+  expect saved_office(tab).seed == 3 and ledger_cash(tab) == ["$0"]
+  tab.click("Undo")
+  expect tab.is_visible("The storms of 2027") and figure(tab, "Left unpaid") == "$114,309"
+  expect tab.is_disabled("Undo") and ledger_cash(tab) == []
+}
+
+// Covers Nutmeg Lane and shutters one of its houses, and then leaves them for chain 3.
+fn abandon_conch_key() -> BrowserTab {
+  tab = open_office()
+  tab.click("Cover Nutmeg Lane")
+  tab.click("1 Nutmeg Lane")
+  tab.click("Fit shutters, $3,800")
+  start_new_game(tab, 3)
+  expect tab.is_visible("Frigate Cay") and standing(tab) == "2027 $200,000 0 B"
+  tab
+}
+
+test "undo takes back a new game, and then the old game's decisions" {
+  tab = abandon_conch_key()
+  tab.click("Households")
+  tab.click("Undo")
+  expect tab.is_visible("Conch Key") and tab.is_visible("Open for business")
+  expect standing(tab) == "2027 $196,200 5 B"
+  tab.click("Undo")
+  expect standing(tab) == "2027 $200,000 5 B"
+}
+
+test "a game that undo brought back is saved, and a reload forgets its earlier steps" {
+  tab = abandon_conch_key()
+  tab.click("Undo")
+  expect tab.is_enabled("Undo")
+  tab.reload()
+  expect saved_office(tab).seed == 2 and tab.is_visible("Conch Key")
+  expect standing(tab) == "2027 $196,200 5 B" and tab.is_disabled("Undo")
+}
+
+test "a new game that changes nothing isn't a step" {
+  tab = abandon_conch_key()
+  start_new_game(tab, 3)
+  tab.press("control+z")
+  expect standing(tab) == "2027 $196,200 5 B"
+}
+
+test "storms that a new game cut short come back as a whole report, and stay come" {
+  tab = open_office()
+  tab.set_frame_rate(4)
+  tab.click("Cover Nutmeg Lane")
+  tab.click("Let the storms come")
+  expect figure(tab, "All claims") == "$0"
+  start_new_game(tab, each(2, 3))
+  tab.click("Undo")
+  wait(1s)
+  expect tab.texts(css(".storms b")) == ["Abel", "$0", "Basil", "$0", "Conrad", "$13,725"]
+  expect tab.is_visible("On to 2028") and tab.is_disabled("Undo")
+}
+
+test "a second game can't scout the storms for the first" {
+  tab = open_office()
+  tab.click("Cover Nutmeg Lane")
+  start_new_game(tab, 2)
+  tab.click("Conch Key")
+  tab.click("Open your office here")
+  skip_the_storms(tab)
+  tab.press("control+z")
+  expect tab.is_disabled("Undo") and tab.is_visible("0 claims")
+}
+
+test "another tab follows an undo, and its own move makes the first forget" {
+  first = abandon_conch_key()
+  second = open_tab("/")
+  first.click("Undo")
+  expect standing(second) == "2027 $196,200 5 B" and second.is_disabled("Undo")
+  start_new_game(second, 3)
+  first.press("control+z")
+  expect standing(first) == "2027 $200,000 0 B" and first.is_disabled("Undo")
+  second.click("Undo")
+  expect standing(first) == "2027 $196,200 5 B" and first.is_disabled("Undo")
 }
