@@ -39,6 +39,9 @@ pub view Help(on.close, children: view()) {
       <Topic title="Your grade">
         "Some households insist on a safe insurer. Risk bankruptcy in at most 1% of the sample years to be grade A next season, or in at most 4% to be grade B."
       </Topic>
+      <Topic title="Undo">
+        "Each press takes back one more step: a price, a branch, shutters, the backup, going on to the next year, closing the books or starting a new game. It can't take back “Let the storms come”, or anything before that. A reload or another tab's move makes it forget too."
+      </Topic>
     </div>
     children()
     <p class="hint">"On the map, + and − zoom, the arrows move, and 0 shows it all."</p>

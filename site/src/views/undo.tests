@@ -210,3 +210,14 @@ test "another tab follows an undo, and its own move makes the first forget" {
   second.click("Undo")
   expect standing(first) == "2027 $196,200 5 B" and first.is_disabled("Undo")
 }
+
+test "the help says what undo takes back, and what it can't" {
+  tab = open_tab("/")
+  tab.click("How to play")
+  for rule in [
+    "going on to the next year, closing the books or starting a new game",
+    "can't take back “Let the storms come”",
+  ] {
+    expect tab.has_text(css(".help"), rule)
+  }
+}
