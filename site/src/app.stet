@@ -38,7 +38,10 @@ live commands: List<shortcuts.Command<Command>> = [
 fn take_back() {
   seed = game.office.seed
   if not game.take_back() { return }
-  if not game.office.is_selling or game.office.seed != seed { selection.choose(none) }
+  if game.office.is_selling and game.office.seed == seed { return }
+  selection.choose(none)
+  Window.scroll("desk", 0, 0)
+  Window.scroll_into_view("top-bar")  // On a phone, the map may be out of sight.
 }
 
 view Page() {
@@ -67,7 +70,7 @@ view Page() {
         }
       </tabs.Panel>
     </main>
-    <aside class="desk" tabindex="-1">
+    <aside id="desk" class="desk" tabindex="-1">
       if game.office.is_selling {
         <Plan/>
       } else if game.office.is_finished() {

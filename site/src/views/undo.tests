@@ -104,6 +104,18 @@ test "a report comes back as it is after a reload, whatever the player was looki
   expect tab.texts(css("main, .desk")) == shown and wreckage(tab) == colors
 }
 
+test "in a small window, a report comes back from its top, with the map in view" {
+  (width, height) = each((1100, 560), (390, 800))
+  tab = frigate_cay_in_2028()
+  tab.resize(width, height)
+  tab.focus("The most that the backer pays")
+  expect tab.bounding_box(css("#bad-years")).y < tab.bounding_box(css(".desk")).y
+    or tab.bounding_box(css(map)).y < 0.0
+  tab.press("control+z")
+  expect tab.bounding_box(css(".storms")).y > tab.bounding_box(css(".desk")).y
+  expect tab.bounding_box(css(map)).y > 0.0
+}
+
 test "with nothing to take back, undo's key leaves the storms and the card alone" {
   tab = open_office()
   tab.set_frame_rate(4)
@@ -131,7 +143,7 @@ test "undo brings back a finished game, and then its last report" {
   expect standing(tab) == "2027 $200,000 0 B" and ledger_cash(tab) == []
 
   tab.click("Undo")
-  expect tab.is_visible("Blown away") and tab.is_visible("Frigate Cay")
+  expect tab.is_visible("Blown away") and tab.is_visible("Saint Orla")
   expect saved_office(tab).seed == 3 and ledger_cash(tab) == ["$0"]
   tab.click("Undo")
   expect tab.is_visible("The storms of 2027") and figure(tab, "Left unpaid") == "$114,309"
@@ -145,7 +157,7 @@ fn abandon_conch_key() -> BrowserTab {
   tab.click("1 Nutmeg Lane")
   tab.click("Fit shutters, $3,800")
   start_new_game(tab, 3)
-  expect tab.is_visible("Frigate Cay") and standing(tab) == "2027 $200,000 0 B"
+  expect tab.is_visible("Saint Orla") and standing(tab) == "2027 $200,000 0 B"
   tab
 }
 
