@@ -1,4 +1,5 @@
 // Under the Eye: a game about insuring the roofs of a chain of islands.
+import extra/undo
 import widgets/shortcuts
 import widgets/tabs
 import widgets/tooltips
@@ -24,6 +25,9 @@ claim before Storage.set(_, _, _) { game.is_out_of_date returned false }
 
 // Nor can one start a season without first finding that no mistyped price is on show.
 claim before Office.stop_selling(_) { house_card.is_price_mistyped returned false }
+
+// Nor without first having Undo forget its steps.
+claim before Office.stop_selling(_) { undo.History.clear called }
 
 type Command = undo | close_card | help
 

@@ -40,6 +40,9 @@ pub live doors = doors_of(@world, @office)
 pub live outlook = Outlook(@world, @office, @doors)
 pub live outcome = outcome_of(@world, @office)
 
+// While a season's storms are in sight, there's no step to go back to.
+tested claim if @outcome is not none { not @can_undo }
+
 // A tab that has slept may have missed another's moves. It catches up in place of making its own,
 // which would turn the game back.
 fn is_out_of_date() -> Bool {

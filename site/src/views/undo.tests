@@ -1,5 +1,8 @@
 // Undo, on the buttons that close a season or a game.
+import json
+import random
 import test_tabs { BrowserTab, css, open_tab, wait }
+import ../rules/office { Office }
 import ../rules/outcome { play_shrewdly }
 import ../rules/world { Seed }
 import ./steps {
@@ -30,6 +33,7 @@ fn frigate_cay_in_2028() -> BrowserTab {
 }
 
 test "undo reopens a season, which is in the ledger once when it's closed again" {
+  set_time_limit(120s)
   tab = frigate_cay_in_2028()
   closed = saved_office(tab)
   tab.click("Undo")
@@ -44,6 +48,7 @@ test "undo reopens a season, which is in the ledger once when it's closed again"
 }
 
 test "a new season's decisions are taken back before the last one's report" {
+  set_time_limit(120s)
   tab = frigate_cay_in_2028()
   tab.click("Undo")
   tab.click("On to 2028")
@@ -89,6 +94,7 @@ fn wreckage(tab: BrowserTab) -> List<Text> {
 }
 
 test "a report comes back as it is after a reload, whatever the player was looking at" {
+  set_time_limit(120s)
   look = each("Map the worst", "Belle Rive", "Ledger", "Zoom in")
   tab = open_office()
   tab.click("Cover Nutmeg Lane")
@@ -134,6 +140,7 @@ fn start_new_game(tab: BrowserTab, chain: Seed) {
 }
 
 test "undo brings back a finished game, and then its last report" {
+  set_time_limit(120s)
   button = each("Sail for new islands", "Face the same storms again")
   tab = back_whole_island(3, "Frigate Cay")
   tab.type("The most that the backer pays", "1")
@@ -212,6 +219,7 @@ test "a second game can't scout the storms for the first" {
 }
 
 test "another tab follows an undo, and its own move makes the first forget" {
+  set_time_limit(120s)
   first = abandon_conch_key()
   second = open_tab("/")
   first.click("Undo")
@@ -231,5 +239,60 @@ test "the help says what undo takes back, and what it can't" {
     "can't take back “Let the storms come”",
   ] {
     expect tab.has_text(css(".help"), rule)
+  }
+}
+
+test "a tab that slept through the start of a season can't undo it, however often it tries" {
+  tab = frigate_cay_in_2028()
+  var office = saved_office(tab)
+  office.stop_selling()
+  tab.store(:unsent, "office", json.encode(office), is_heard: false)
+  for _ in 0..2 { tab.press("control+z") }
+  expect saved_office(tab) == office and tab.is_visible("The storms of 2028")
+}
+
+// The saved office, and every figure in the top bar and on the desk.
+fn snapshot(tab: BrowserTab) -> (Office, List<Text>) {
+  (saved_office(tab), tab.texts(css(".standing, .desk")))
+}
+
+test "in a long walk, each undo brings back the figures from before the latest step" {
+  set_time_limit(180s)
+  var rng = random.new(each(1, 2))
+  tab = back_whole_island(3, "Frigate Cay")
+  tab.set_frame_rate(2)
+  tab.reload()
+  var steps = List<(Office, List<Text>)>()
+  for _ in 0..60 {
+    before = snapshot(tab)
+    if not steps.is_empty() and rng.below(5) < 2 {
+      tab.press("control+z")
+      expect snapshot(tab) == steps.pop()
+    } else if rng.below(8) == 0 {
+      start_new_game(tab, 2 + rng.below(2))
+      if saved_office(tab) != before.0 { steps.push(before) }
+    } else {
+      buttons = if not before.0.is_selling {
+        tab.texts(css(".desk > footer button"))
+      } else if before.0.branches.is_empty() {
+        tab.click(tab.texts(css(".sign"))[0])
+        tab.click("Open your office here")
+        steps.push(before)
+        continue
+      } else {
+        ["Backup cover", "Let the storms come"]
+      }
+
+      button = buttons[rng.below(buttons.size)]
+      if button == "Let the storms come" {
+        skip_the_storms(tab)
+        steps.clear()
+      } else {
+        tab.click(button)
+        steps.push(before)
+      }
+    }
+
+    expect tab.is_disabled("Undo") == steps.is_empty()
   }
 }
