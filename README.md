@@ -13,7 +13,7 @@ It's a web page written in Stet, and drawn on 2D canvases. Stet's pages are expe
 1. Choose an island, by the century of storm tracks on the sea.
 2. Choose a house and name a price, or cover a street at its top prices. Shutters lessen a house's claims for good.
 3. Watch the chart of your worst sample years, where red is bankruptcy. Press a bar to see its storms on the map. Buy backup cover, or spread out to other islands. Each card says what a roof or a street would add to the risk.
-4. Let the storms come.
+4. Let the storms come. That's the one press that Undo can't take back.
 
 The game is saved in the browser. A chain's number, under New game, always brings the same islands and storms. Press `?` for the rules and the keys.
 
@@ -26,10 +26,16 @@ The game is saved in the browser. A chain's number, under New game, always bring
 - A limit: a browser that can't save says so and plays on. A reload or a second tab then has the last save, which may be from before a storm, and whichever tab next saves wins.
 
 **Undo takes back the last press that changed the game, but never a storm.** Each press goes back one more step, newest first: a price, a branch, shutters, the backup, "On to" the next year, "Close the books", or a new game from any of its three buttons. A slide is one step, and looking around is none. "Let the storms come" can't be taken back, or the player could sell knowing the storms, so it makes Undo forget the earlier steps, as a reload or another tab's move does. There's no Redo.
+- Proved: no handler stops the selling without first having Undo forget its steps.
+- Only tested: that it has no step for as long as the storms are in sight, which is checked after every event of every page test. So are which presses are steps, and their order.
+- A limit: it remembers the latest 1,000 steps.
 
 **After Undo, every figure is what it was before the press that was taken back.** The game is saved as after any other move. A report comes back whole, with its storms on the map, and they don't play again.
+- Only tested, by the whole saved office and the figures on the page, in two random walks beside a plain stack of steps. A report's text and some of its map's pixels are compared with a reload's.
 
 **A season that's reopened and closed again is in the ledger once, with the same figures.**
+- Proved: closing a season adds one entry, whose figures follow from the world and the office alone.
+- Only tested: that Undo brings back the office as it was before the closing, without that entry.
 
 **No season starts while the price field shows something that the office can't take as a price.** A price is a whole number of dollars, which may begin with one dollar sign and have commas as the page writes them, in any browser's language. An empty field withdraws the offer. Anything else changes no price, and the card says so for as long as it's there. Asking for the storms then brings the field into view, with the focus. Setting or withdrawing that house's price in another way replaces the text, and leaving the card drops it.
 - Proved: no handler stops the selling without first finding that the field in its own tab isn't mistyped.
@@ -90,6 +96,8 @@ Everything else is only tested: the islands, the sample years and their chart, a
 - Switching the backup off forgets both, so switching it on again starts at $100,000 and the largest limit.
 - The briefing tells of a changed rate and a newly allowed limit even with the cover off. It doesn't call an old save's first limit a cut.
 - Cover and Drop foretell whenever they'd change an offer, even if the bankrupt years would stay the same.
+- When Undo brings back a report, an ending or another chain, it shows the map and closes any card. Otherwise it leaves the player looking at the same thing.
+- Starting a new game isn't a step if the game in hand is an untouched one on that chain.
 - The chart's dashed line is the amount of your funds. A bar's red begins higher, by what the backer has paid below it.
 - A house is mended between storms, and its deductible applies to each one. Your offer always has the largest deductible that the household accepts.
 - The 500 sample years are the century on record and 400 more from the same climate. None is a season that you'll play.
