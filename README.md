@@ -19,19 +19,25 @@ The game is saved in the browser. A chain's number, under New game, always bring
 
 ## The rules that it keeps
 
+Each rule says which part of it is proved. Two gaps apply to them all:
+- The proofs don't rule out a panic, or a call that never ends.
+- An *order* is one decision, such as a house's price, a branch or the backer's limit. What the office does with one order is proved. That a button gives it the right orders, and all of them, is only tested. So is everything that the page shows.
+
+A *handler* is the code that runs for a press, a key or any other event.
+
 **A season's storms are fixed before any policy is sold.** A `World` makes all 15 seasons from the seed alone, and the compiler lets no other file change one.
 - Proved: a season's outcome has exactly the world's storms for the first season that the ledger lacks, whatever was sold. There's no outcome until selling stops, and from then on the office refuses every order.
 - Proved: no handler saves without first asking whether another tab has moved the game on.
-- Only tested: the answer to that, that the page uses its office's own world, and that a reload, Undo or a second tab can't take back a storm while the browser can save. That a save outlasts a killed browser was only tried by hand.
+- Only tested: that it gets the right answer, that the page uses its office's own world, and that a reload, Undo or a second tab can't take back a storm while the browser can save. That a save outlasts a killed browser was only tried by hand.
 - A limit: a browser that can't save says so and plays on. A reload or a second tab then has the last save, which may be from before a storm, and whichever tab next saves wins.
 
 **Undo takes back the last press that changed the game, but never a storm.** Each press goes back one more step, newest first: a price, a branch, shutters, the backup, "On to" the next year, "Close the books", or a new game from any of its three buttons. A slide is one step, and looking around is none. "Let the storms come" can't be taken back, or the player could sell knowing the storms, so it makes Undo forget the earlier steps, as a reload or another tab's move does. There's no Redo.
 - Proved: no handler stops the selling without first having Undo forget its steps.
-- Only tested: that it has no step for as long as the storms are in sight, which is checked after every event of every page test. So are which presses are steps, and their order.
+- Only tested: which presses are steps, their order, and that Undo has no step for as long as the storms are in sight. The last is checked after every event of every page test.
 - A limit: it remembers the latest 1,000 steps.
 
 **After Undo, every figure is what it was before the press that was taken back.** The game is saved as after any other move. A report comes back whole, with its storms on the map, and they don't play again.
-- Only tested, by the whole saved office and the figures on the page, in two random walks beside a plain stack of steps. A report's text and some of its map's pixels are compared with a reload's.
+- Only tested: two random games compare the saved office and the page's figures with those from before each step. They use no slider and type no price. A report's text and some of its map's pixels are compared with a reload's.
 
 **A season that's reopened and closed again is in the ledger once, with the same figures.**
 - Proved: closing a season adds one entry, whose figures follow from the world and the office alone.
@@ -44,7 +50,7 @@ The game is saved in the browser. A chain's number, under New game, always bring
 **Each household takes the cheapest offer that it can afford and that meets its needs.** Its needs are a largest deductible and a lowest grade of insurer.
 - Proved: at every door, the offer taken is the cheapest of those that fit the budget and both needs. A household goes without only if none fits, and a tie goes to the rival.
 - Proved: those offers are the rivals' quotes at this season's price level, and the office's at the price that was asked. The top price wins the house, and a dollar more doesn't.
-- Proved: while it's selling, the office carries out each order that it has the branch and the cash for, and changes nothing else. It never buys the same branch or shutters twice.
+- Proved: while it's selling, the office carries out an order if it has the branch and the cash for it, and changes nothing else. It never buys the same branch or shutters twice.
 - Proved: Cover's orders ask the top price of each house where that beats its average claims, and touch no other house.
 - Only tested: the amounts of budgets, average claims, usual quotes and price levels, what branches and shutters cost, and the grade that the office earns.
 
@@ -52,13 +58,13 @@ The game is saved in the browser. A chain's number, under New game, always bring
 - Proved: each customer claims once for each storm whose damage is above its deductible, for the difference. Nobody else claims.
 - Proved: claims go storm by storm, then by the moment that the wind struck, and then by house id. The office pays nothing on a claim while an earlier one is short.
 - Proved: the three parts are never negative, and add up to the claim. After each claim, the backer has paid exactly the season's claims above the threshold, or the limit that was bought, whichever is less. The office hasn't paid more than it has, and nobody has gone unpaid while it has a dollar left.
-- Proved: the office's funds are its cash and its customers' premiums, less the backer's fee. There's a backer, at the threshold and limit that the player chose, just when one was chosen and its whole fee is paid. Otherwise nothing is paid.
-- Proved: closing a season adds one entry to the ledger, with that season's premiums, fee and division of claims. The cash always agrees with the ledger. The office goes bankrupt just when a claim is left short, and no other method that a handler may call changes the ledger. A handler can still replace the whole office, as Undo and New game do.
-- Only tested: the wind that a house feels, the moment that it strikes, and how much damage it does. The proofs above take those as they're given. The report and the ledger get their claims from the same function, `outcome_of`, but that the page draws them rightly is only tested.
+- Proved: the office's funds are its cash and its customers' premiums, less the backer's fee. If the player chose cover and the office can pay its whole fee, there's a backer at the chosen threshold and limit. Otherwise there's no backer and no fee.
+- Proved: closing a season adds one entry to the ledger, with that season's premiums, fee and division of claims. The cash always agrees with the ledger. The office goes bankrupt just when a claim is left short. No other method of the office that a handler may call writes in the ledger, though a handler can replace the whole office, as Undo and New game do.
+- Only tested: the wind that a house feels, the moment that it strikes, and how much damage it does. The proofs above take those as they're given.
 
 **No season starts with a larger limit than the office's grade allows.** The limit is the most that the backer pays in a season. It goes in steps of $50,000, from $50,000 up to $400,000 at grade A, $250,000 at B and $100,000 at C. Switching the cover on starts at the most allowed. The limit then stands from season to season, is cut to fit a lower grade, and never rises by itself.
 - Proved: when selling stops, any cover has a limit, which is the one that it had on sale and is no more than the grade allows. The backer never pays more than the grade allows, except in an old save's season, as below.
-- Proved: a limit is taken just when the office is selling, the cover is on and the grade allows it. Switching on starts at the most allowed, and moving the threshold leaves the limit alone. The next season's is the same, or the most that its grade allows if that's less.
+- Proved: the player can set a limit just when the office is selling, the cover is on and the grade allows that much. Switching on starts at the most allowed, and moving the threshold leaves the limit alone. The next season's limit is the same, or the most that its grade allows if that's less.
 - Only tested: the three grades' amounts, the slider, Undo, and what the desk, the briefing and the report say. So is the order of a bar's parts.
 
 **The backer's rate follows from the ledger alone.** It begins at 100%. After a season in which the backer paid more than that season's fee, it rises by 25 points, to at most 175%. After any other, with or without cover, it falls by 10, to at least 100%. The fee is the price of the risk times the rate, rounded up, or the least fee if that's more.
@@ -66,12 +72,12 @@ The game is saved in the browser. A chain's number, under New game, always bring
 - Only tested: the price of the risk.
 
 **A save from before there were limits keeps its islands, storms, cash and ledger.** If its storms are in sight, that season is settled as it was sold: with no limit, at 100%. Once it's on sale, any cover starts at the most that its grade allows, and its rate is what its whole ledger has earned.
-- Proved: a season whose cover has no limit is charged at 100%, and no season that starts now is such a one.
+- Proved: a season whose cover has no limit is charged at 100%, and any cover on a season that starts now has a limit.
 - Only tested: that an old save is read that way, on one that the last version wrote.
 
 **What Cover or Drop foretells is what the desk shows once it's pressed.** That's the number of bankrupt years, or that the fee couldn't be afforded. A button that would change nothing shows nothing.
-- Proved: the forecast for some orders is the odds of the office that they'd leave, from the same functions that the page uses to give orders and to fill the desk. There's none just when the orders would change nothing, as when selling has stopped.
-- Only tested: that each button foretells the orders that it gives, and the counting of bankrupt years.
+- Proved: a forecast is worked out on the office that its orders would leave, by the same code as the desk's odds. There's no forecast just when the orders would change nothing, as when selling has stopped.
+- Only tested: that each button foretells the orders that it gives, and that the odds are right. That includes the count of bankrupt years, and the warning that the fee couldn't be afforded.
 - A limit: in a tab that has missed another's move, a press only catches up with that move.
 
 **What a roof adds to a 1-in-100 year** is all the claims of that year with the household as a customer, less those of the 1-in-100 year without it. The two may be different years. It's only tested, against plain sums for every house of four offices.
@@ -81,14 +87,16 @@ The game is saved in the browser. A chain's number, under New game, always bring
 - Only tested: that the page won't start a season whose fee can't be afforded.
 
 **Every storm is on show before its first claim strikes, and until its last has,** unless the player skips ahead, reloads or has asked for less motion.
-- Proved: the part of a track that's shown has room, on each side of each claim's moment, for the storm's fade and for the longest step between two frames.
-- Only tested: that the page passes it that storm's claims, and moves and fades the storm by it.
+- Proved: the stretch of track that's chosen for showing begins before each claim and ends after it, with room for the storm to fade and for a slow frame.
+- Only tested: that the page chooses it by that storm's claims, and then shows the storm all along it.
 
-It's also proved that the wind is calm in the eye and at its peak in the ring, that calm wind does no damage, that one storm's claim is never more than the house is worth, and that shutters never add damage. The eye spares no house, since the ring passes over it first. The proofs cover calls that return, and don't rule out a panic.
+**A storm has a calm eye and a destructive ring.** The eye spares no house, since the ring passes over it first.
+- Proved: the wind is calm in the eye and at its peak in the ring. Calm wind does no damage, one storm's claim is never more than the house is worth, and shutters never add damage.
+- Only tested: that a house under the eye feels the ring's wind.
 
 A save is checked as it's read, and refused if its cash doesn't agree with its ledger, or its limit is one that its grade couldn't buy. The player is told, and gets a new game. Nothing checks that a save was reached by fair play.
 
-Everything else is only tested: the islands, the sample years and their chart, and all that the page shows. The page tests read back figures, tables and pixels of the canvases. rules/model.tests plays generated games beside a plain model, in a small world where no two seasons are alike.
+Everything else is only tested, including the islands, the sample years and their chart. The page tests read back figures, tables and pixels of the canvases. rules/model.tests plays generated games beside a plain model, in a small world where no two seasons are alike.
 
 ## Choices where the brief is silent
 
