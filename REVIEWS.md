@@ -34,3 +34,42 @@ Each begins with a new game on chain 2, open on Conch Key. I saw them in Chromiu
 - 600 chains played to their end through the rules alone, with no panic. An office with 84 roofs stayed quick.
 - Prices from $0 to just beyond the largest whole number, odd text as a price or a chain's number, double presses, Undo in a dialog and in the middle of a drag, over 1,000 steps, and Households' selection across an Undo.
 - Two tabs, Back to a page that had missed a season, full storage, a save cut short, a save from before there were limits, a killed browser and a phone's window.
+
+## 2027-01-08, a second review, of e90b886
+
+Three more bugs, all in small windows, and none in the figures or the save. The code hasn't changed since the review above, so its two bugs stand.
+
+### Bugs
+
+I saw them in Chromium. The phones are its emulation of one, with touch.
+
+**1. On a phone that's held sideways, a storm wrecks the two southwestern islands out of sight.**
+- Input: in a window of 844 × 390, start chain 3, open on Frigate Cay and Cover each street. Press "Let the storms come", and touch nothing.
+- Right: the player sees the ring close in on Frigate Cay. README.md says that every storm is on show before its first claim strikes, and until its last has.
+- It gave: the page scrolled to its top, where the map's bottom third is behind "Skip to the end" or below the window. Frigate Cay and Saint Orla are in that third. All 11 claims struck, and the cash fell from $265,813 to $0, with no eye or ring in view, but only wisps of cloud at the edge. The storms can't be played again in that game. A window of 667 × 375 hides more of the map.
+
+**2. On a phone, a house that's chosen in Households opens out of sight.**
+- Input: in a window of 390 × 800, on chain 2, open on Conch Key. Go to Households, scroll down to 1 Nutmeg Lane and tap it.
+- Right: that house's card, with its address and its price field, as in a wide window. Showing it is all that the link is for.
+- It gave: the list went, and the screen showed the desk's chart and the backup. The card was above the window, apart from its last line, "All of Conch Key". Nothing on the screen named the house. It's the same for 11 of the island's 16 rows.
+- "Map the worst" and the chart's bars go the same way. README.md says "Press a bar to see its storms on the map", but the map stays above the window.
+
+**3. On a small laptop, a press on the backup's switch is lost after the first price is typed.**
+- Input: in a window of 1366 × 650, with scroll bars that take up room, open on chain 2's Conch Key. At 1 Nutmeg Lane, type 4000, and without pressing Enter, click the middle of the Backup cover switch.
+- Right: the offer is $4,000 and the cover is on, which is what happens at 1400 × 900.
+- It gave: the offer was made, but the switch moved 25 pixels down during the press, and the cover stayed off. A second click works. It happens at 1280 × 600 too, and may depend on the fonts.
+
+### For the owner to decide
+
+- **On a phone, a swipe to scroll the page changes the backup if it begins on a slider.** Both sliders span the screen. In the ticket's case 1, one swipe straight down, from near the right of the first slider, moved the threshold from $100,000 to $2,000,000. The season then bankrupted the office, with $157,652 unpaid. A plain slider does the same in Chromium, and the desk shows the new threshold. Should these sliders ignore a scroll?
+- **On a phone that's held sideways, choosing an island seems to do nothing.** Its card opens below the window, as does the welcome. A swipe on the map doesn't scroll the page, so the player has to find that a swipe on the top bar does.
+- **When the storms end, "On to 2028" takes the focus from an island's sign.** An Enter that was meant for the sign closes the report, though Undo brings it back. A text field keeps the focus.
+- **Households' search doesn't go by what the table shows.** `$15,137` finds nothing where `15137` finds that top price, and `1 Goat Path` finds all six houses of the street.
+- **In a narrow window, the buttons for Households' selected rows cover the row that Tab has reached,** for about half of the rows.
+
+### What I tried
+
+- The largest tables, on a laptop and on a phone held both ways: all 52 claims of one season, a ledger of 15 seasons, and Households with 87 rows, sorted by each column, searched and selected.
+- The wind and the moment of 16,307 strikes on 60 chains, against moving each storm past the house in 8,000 steps. All agreed. Among 7,200 fees, neither a later threshold nor a lower limit ever cost more.
+- Storage that's blocked outright, a site without HTTPS, Back with and without the browser's page cache, and a tab that was frozen in mid-storm while another played on.
+- Fast presses of Undo and the backup's switch, a held Enter, Undo's key with Caps Lock and a Russian layout, a chain's number in four languages, drags that end on the map or the chart, and zoom across screens.
