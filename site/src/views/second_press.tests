@@ -1,14 +1,24 @@
 // Pressing again where "On to" the next year was changes nothing.
 import test_tabs { BrowserTab, css, wait }
+import ../rules/outcome { play_shrewdly }
 import ../rules/point { Point }
-import ./steps { back_whole_island, figure, press_at, saved_office, skip_the_storms }
+import ./steps {
+  back_whole_island, figure, is_in_window, overstretched_office, press_at, resume, saved_office,
+  skip_the_storms, windows,
+}
 
 with test_tabs
 
 // `spot` is in the window, whatever is drawn there.
-fn press_spot(tab: BrowserTab, spot: Point) {
+fn press_spot(tab: BrowserTab, spot: Point, is_finger: Bool = false) {
   page = tab.bounding_box(css(".game"))
-  press_at(tab, ".game", spot - Point { x: page.x, y: page.y })
+  pixel = spot - Point { x: page.x, y: page.y }
+  if is_finger {
+    tab.finger_down(css(".game"), pixel.x, pixel.y)
+    tab.finger_up()
+  } else {
+    press_at(tab, ".game", pixel)
+  }
 }
 
 test "a second and a third press where On to 2028 was leave 2028 on sale" {
@@ -30,5 +40,40 @@ test "a second and a third press where On to 2028 was leave 2028 on sale" {
     expect figure(tab, "Cash") == "$65,507" and figure(tab, "Backer's fee") == "−$34,802"
     tab.click("Undo")
     expect tab.is_visible("The storms of 2027")
+  }
+}
+
+// The next desk ends with two lines of odds, with one in the last season, or with a warning. A
+// browser gives a finger's tap to a button that's near it, so the very edges are pressed too.
+test "in any window, no press where On to was changes the game, and the storms are in reach" {
+  set_time_limit(180s)
+  (office, last_words) = each(
+    (play_shrewdly(2, 2, 50, seasons: 1), "for next season."),
+    (play_shrewdly(2, 4, 50, seasons: 13), "sample years."),
+    (overstretched_office([:set_backup(0)]), "or go without."),
+  )
+  tab = resume(office)
+  tab.set_frame_rate(2)
+  skip_the_storms(tab)
+  for (width, height) in windows {
+    tab.resize(width, height)
+    button = tab.bounding_box(css(".desk .step"))
+    tab.click(css(".desk .step"))
+    on_sale = saved_office(tab)
+    expect tab.texts(css(".desk > footer p"))[0].ends_with(last_words)
+    expect is_in_window(tab.bounding_box("Let the storms come"), width, height)
+
+    for key in ["enter", "space"] { tab.press(key) }
+    for across in [1.0, button.width / 2.0, button.width - 1.0] {
+      for down in [1.0, button.height - 1.0] {
+        for is_finger in [false, true] {
+          wait(700ms)
+          press_spot(tab, Point { x: button.x + across, y: button.y + down }, is_finger: is_finger)
+        }
+      }
+    }
+
+    expect saved_office(tab) == on_sale
+    tab.click("Undo")
   }
 }

@@ -1,12 +1,18 @@
 // Steps that the page tests share. They play the first seed, and mostly on Conch Key, whose figures
 // were worked out by hand from its households' budgets, needs and rival quotes.
 import json
-import test_tabs { BrowserTab, css, open_tab }
+import test_tabs { BoundingBox, BrowserTab, css, open_tab }
 import ../rules/office { Office, Order }
 import ../rules/point { Point }
 import ../rules/world { Seed, World }
 
 pub const map = "#map"
+
+// A laptop, each side of the change of layout, and phones held either way.
+pub const windows: List<(Int, Int)> = [
+  (1280, 800), (901, 541), (900, 700), (1280, 540), (390, 800), (360, 640), (844, 390), (667, 375),
+  (640, 360),
+]
 
 pub fn open_office(island: Str = "Conch Key") -> BrowserTab {
   tab = open_tab("/")
@@ -97,4 +103,11 @@ pub fn press_at(tab: BrowserTab, canvas: Str, pixel: Point) {
   tab.point_at(css(canvas), pixel.x, pixel.y)
   tab.pointer_down()
   tab.pointer_up()
+}
+
+pub fn is_in_window(box: BoundingBox, width: Int, height: Int) -> Bool {
+  box.x >= 0.0
+    and box.y >= 0.0
+    and box.x + box.width <= F64(width)
+    and box.y + box.height <= F64(height)
 }
