@@ -43,6 +43,9 @@ A *handler* is the code that runs for a press, a key or any other event.
 - Proved: closing a season adds one entry, whose figures follow from the world and the office alone.
 - Only tested: that Undo brings back the office as it was before the closing, without that entry.
 
+**Pressing again where "On to" the next year was changes nothing,** however long after. The desk's odds take that place, and "Let the storms come" is just above them.
+- Only tested: by mouse, finger and keys, in nine windows from 1280 × 800 down to 360 × 640, held either way.
+
 **No season starts while the price field shows something that the office can't take as a price.** A price is a whole number of dollars, which may begin with one dollar sign and have commas as the page writes them, in any browser's language. An empty field withdraws the offer. Anything else changes no price, and the card says so for as long as it's there. Asking for the storms then brings the field into view, with the focus. Setting or withdrawing that house's price in another way replaces the text, and leaving the card drops it.
 - Proved: no handler stops the selling without first finding that the field in its own tab isn't mistyped.
 - Only tested: which text is a price and which is mistyped, that a season starts at the price that was typed, and what the card shows.

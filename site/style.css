@@ -4,6 +4,7 @@
 
 :root {
   --font-size: 14px;
+  --step-height: 42px;
   --font-heading: "Iowan Old Style", "Palatino Linotype", Palatino, Georgia, "Liberation Serif", serif;
 }
 
@@ -70,11 +71,13 @@ h2, h3 { font-family: var(--font-heading); letter-spacing: 0 }
 .desk > * + * { border-top: 1px solid var(--border) }
 .desk header { display: flex; align-items: baseline; justify-content: space-between; gap: 8px }
 .desk h2 { font-size: 1.25rem }
-.desk > footer { position: sticky; bottom: 0; margin-top: auto; background: var(--card) }
+.desk > footer { position: sticky; bottom: 0; margin-top: auto; padding-bottom: 5px; background: var(--card) }
 
 .desk .ending h2 { margin-top: 10px; color: var(--primary); font-size: 2rem; line-height: 1.05 }
 .chart-canvas { display: block; width: 100%; aspect-ratio: 360 / 176 }
-.step { min-height: 42px; font-size: 1.1rem; font-weight: 700 }
+.step { min-height: var(--step-height); font-size: 1.1rem; font-weight: 700 }
+/* The look shrinks a pressed button, and the ends of one this wide would slip from under the press. */
+.step:active { scale: none }
 .split-bar { display: flex; height: 10px; overflow: hidden; border-radius: 5px; background: var(--accent) }
 
 .sheet-of-figures { display: grid; grid-template-columns: minmax(0, 1fr); grid-auto-rows: max-content; gap: 12px; height: 100%; overflow-y: auto; padding: 16px }
@@ -129,8 +132,8 @@ h2, h3 { font-family: var(--font-heading); letter-spacing: 0 }
   .map-card { position: static; width: auto; max-height: none; margin: 4px 10px 10px; box-shadow: none }
   .welcome h2 { font-size: 1.6rem }
   .desk { border-left: 0 }
-  .desk > footer { position: fixed; inset: auto 0 0; z-index: 4; padding: 7px 16px }
+  .desk > footer { position: fixed; inset: auto 0 0; z-index: 4; padding-top: 7px }
   .chart-canvas { max-width: 34rem; margin-inline: auto }
-  .bulk-actions { position: fixed; inset: auto 10px 7.5rem }
+  .bulk-actions { position: fixed; inset: auto 10px 8.5rem }
   :root { scroll-padding-bottom: 8rem }
 }

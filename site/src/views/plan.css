@@ -1,5 +1,15 @@
 .threshold, .limit { color: #58c4e6 }
 .odds { display: grid }
+
+/* The odds lie where the report's "On to" was, so one press too many does nothing. They reach 16px
+   higher than it did, since a browser gives a finger's tap to a button that's any nearer. */
+footer.season-start {
+  grid-template-rows: auto minmax(calc(var(--step-height) + 16px), auto);
+  align-items: center;
+  gap: 0;
+  padding-top: 5px;
+}
+
 h2 label { display: inline; font: inherit }
 input[type=range] { width: 100%; margin-block: -5px }
 

@@ -31,8 +31,7 @@ pub view Plan() {
   <BadYears/>
   <Backup/>
   <Forecast/>
-  <footer>
-    <Odds/>
+  <footer class="season-start">
     <button
       class="step primary"
       disabled={game.office.branches.is_empty() or not game.outlook.can_afford_backup()}
@@ -40,6 +39,7 @@ pub view Plan() {
     >
       "Let the storms come"
     </button>
+    <Odds/>
   </footer>
 }
 
