@@ -1,5 +1,7 @@
 // What Undo counts as one slide.
-import test_tabs { BrowserTab, css }
+import json
+import random
+import test_tabs { BrowserTab, css, wait }
 import ./steps { back_whole_island, figure, open_office, saved_office }
 
 with test_tabs
@@ -78,4 +80,79 @@ test "a price's keys begin a new slide once its card has been closed" {
   expect saved_office(tab).prices.get(48) == 4
   tab.click("Undo")
   expect saved_office(tab).prices.get(48) == 2
+}
+
+type Move =
+  | drag
+  | swipe
+  | click
+  | tap
+  | there_and_back
+  | key
+  | keys_and_back
+  | leave
+  | reprice
+  | undo
+
+// Everything that the walk below can change.
+fn settings(tab: BrowserTab) -> List<Text> { tab.texts(css(".threshold, .limit, .yours b")) }
+
+fn make(tab: BrowserTab, move: Move, slider: Str, share: F64) {
+  (low, high) = (number(tab.attribute(slider, "min")), number(tab.attribute(slider, "max")))
+  stop = low + share * (high - low)
+  match move {
+    :drag | :swipe => drag(tab, slider, [low, high, stop], is_finger: move == :swipe)
+    :click => tab.click(slider)
+    :tap => tab.tap(slider)
+    :there_and_back => drag(tab, slider, [low, high, number(tab.value(slider))])
+    :key => tab.press_in(slider, if share < 0.5 { "left" } else { "right" })
+    :keys_and_back => for key in ["left", "right"] { tab.press_in(slider, key) }
+    :leave => tab.focus("Close")
+    :reprice => tab.click("Ask top price, $5,179")
+    :undo => tab.press("control+z")
+  }
+}
+
+// The model is a stack of the settings from before each gesture that changed them. The walk begins
+// with a save from before there were limits, whose first slide also fills in its limit.
+test "whatever is done to a slider, each undo takes back one gesture that changed the game" {
+  set_time_limit(180s)
+  (slider, seed) = each((threshold, 1), (limit, 2), (price, 3))
+  var rng = random.new(seed)
+  tab = back_whole_island(2, "Conch Key")
+  old_save = json.encode(saved_office(tab)).replace(`"backup_limit":250000,`, "")
+  expect not old_save.contains("backup_limit")
+  tab.store(:unsent, "office", old_save)
+  for target in ["Conch Key", "1 Nutmeg Lane"] { tab.click(target) }
+
+  var moves: List<Move> = Move.all[..] + Move.all + List.filled(8, Move.key)
+  rng.shuffle(edit moves)
+  var steps = List<List<Text>>(), before = settings(tab), keyed: Str? = none
+  for index, move in [Move.there_and_back] + moves + [Move.leave] {
+    target = if index > 0 and rng.below(5) == 0 {
+      [threshold, limit, price][rng.below(3)]
+    } else {
+      slider
+    }
+
+    is_key = move == :key or move == :keys_and_back
+    if not is_key or keyed != target {
+      if settings(tab) != before { steps.push(before) }
+      before = settings(tab)
+    }
+
+    keyed = if is_key { target } else { none }
+    wait(1s)
+    make(tab, move, target, rng.float())
+    if move == :undo and steps.pop() is some(earlier) { before = earlier }
+    if move == :undo { expect settings(tab) == before }
+    expect tab.is_enabled("Undo") == (not steps.is_empty() or settings(tab) != before)
+  }
+
+  for earlier in reverse steps {
+    tab.press("control+z")
+    expect settings(tab) == earlier
+  }
+
+  expect tab.is_disabled("Undo")
 }
