@@ -31,13 +31,18 @@ A *handler* is the code that runs for a press, a key or any other event.
 - Only tested: that it gets the right answer, that the page uses its office's own world, and that a reload, Undo or a second tab can't take back a storm while the browser can save. That a save outlasts a killed browser was only tried by hand.
 - A limit: a browser that can't save says so and plays on. A reload or a second tab then has the last save, which may be from before a storm, and whichever tab next saves wins.
 
-**Undo takes back the last press that changed the game, but never a storm.** Each press goes back one more step, newest first: a price, a branch, shutters, the backup, "On to" the next year, "Close the books", or a new game from any of its three buttons. A slide is one step, and looking around is none. "Let the storms come" can't be taken back, or the player could sell knowing the storms, so it makes Undo forget the earlier steps, as a reload or another tab's move does. There's no Redo.
-- Proved: no handler stops the selling without first having Undo forget its steps.
+**Undo takes back the last press that changed the game, but never a storm.** Each press goes back one more step, newest first: a price, a branch, shutters, the backup, "On to" the next year, "Close the books", or a new game from any of its three buttons. Looking around is no step. "Let the storms come" can't be taken back, or the player could sell knowing the storms, so it makes Undo forget the earlier steps, as a reload or another tab's move does. There's no Redo.
+- Proved: no handler stops the selling without first having Undo forget its steps, which leaves it none.
 - Only tested: which presses are steps, their order, and that Undo has no step for as long as the storms are in sight. The last is checked after every event of every page test.
 - A limit: it remembers the latest 1,000 steps.
 
+**A slide is one step, or none if it leaves the game as it was.** It ends when the slider is let go. A run of key presses on one slider is one slide, until the focus leaves it or another step is taken or taken back.
+- Proved: a move that changes nothing adds no step, and nor does a slide that comes back to its start.
+- Only tested: when a slide ends, and what it began with. Drawn runs of drags, swipes, taps and keys on each slider are compared with a plain stack.
+- A limit: a swipe that begins on a slider may move it, even if it was meant to scroll the page. Undo takes that back.
+
 **After Undo, every figure is what it was before the press that was taken back.** The game is saved as after any other move. A report comes back whole, with its storms on the map, and they don't play again.
-- Only tested: two random games compare the saved office and the page's figures with those from before each step. They use no slider and type no price. A report's text and some of its map's pixels are compared with a reload's.
+- Only tested: two random games compare the saved office and the page's figures with those from before each step. They use no slider and type no price, so after those it's mostly the settings that are compared. A report's text and some of its map's pixels are compared with a reload's.
 
 **A season that's reopened and closed again is in the ledger once, with the same figures.**
 - Proved: closing a season adds one entry, whose figures follow from the world and the office alone.

@@ -1,11 +1,11 @@
 // Under the Eye: a game about insuring the roofs of a chain of islands.
-import extra/undo
 import widgets/shortcuts
 import widgets/tabs
 import widgets/tooltips
 import ./game
 import ./rules/office { Office }
 import ./rules/outcome { close_season }
+import ./rules/undo_steps { UndoSteps }
 import ./selection
 import ./views/ending { Ending }
 import ./views/help { Help }
@@ -27,7 +27,7 @@ claim before Storage.set(_, _, _) { game.is_out_of_date returned false }
 claim before Office.stop_selling(_) { house_card.is_price_mistyped returned false }
 
 // Nor without first having Undo forget its steps.
-claim before Office.stop_selling(_) { undo.History.clear called }
+claim before Office.stop_selling(_) { UndoSteps.forget called }
 
 type Command = undo | close_card | help
 

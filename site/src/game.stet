@@ -1,20 +1,17 @@
 // The game in progress. Only the office is stored, and the rest follows from it.
 import storage
-import extra/undo
 import ./rules/door { doors_of }
 import ./rules/office { Office, Order }
 import ./rules/outcome { close_season, outcome_of }
 import ./rules/outlook { Outlook }
+import ./rules/undo_steps { Slider, UndoSteps }
 import ./rules/world { Seed, World }
 
 const first_seed = 2
 
-pub type Slider = price(house: Size) | threshold | limit
+var steps = UndoSteps()
 
-var history = undo.History<Office>.new()
-var last_slider: Slider? = none
-
-pub live can_undo = @history.can_undo()
+pub live can_undo = @steps.can_undo()
 
 // In any other area, a browser that's killed can lose its last minute, and take back a storm.
 live saved =
@@ -54,14 +51,9 @@ fn is_out_of_date() -> Bool {
 
 pub fn catch_up() { _ = is_out_of_date() }
 
-// Saves a move that Undo can take back. A run of moves from one `slider` is a single step, and a
-// move that changes nothing is none.
+// Saves a move that Undo can take back.
 fn move_to(next: Office, slider: Slider? = none) {
-  if next != @office {
-    if slider is none or slider != @last_slider { @history.record(@office) }
-    @last_slider = slider
-  }
-
+  @steps.add(@office, next, slider)
   @saved.set(next)
 }
 
@@ -72,20 +64,18 @@ pub fn give(orders: [Order], slider: Slider? = none) {
   if changed != @office { move_to(changed, slider: slider) }
 }
 
+pub fn end_slide() { @steps.end_slide() }
+
 // Returns false if it took nothing back.
 pub fn take_back() -> Bool {
   if is_out_of_date() { return false }
   var earlier = copy @office
-  if not @history.undo(edit earlier) { return false }
-  @last_slider = none
+  if not @steps.take_back(edit earlier) { return false }
   @saved.set(earlier)
   true
 }
 
-fn forget_history() {
-  @history.clear()
-  @last_slider = none
-}
+fn forget_history() { @steps.forget() }
 
 // Undo can't go back past this, or the player could sell knowing the storms.
 pub fn stop_selling() {

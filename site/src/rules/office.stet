@@ -84,6 +84,11 @@ pub fn Office.limit(self) -> Limit? {
   if @is_selling { @backup_limit else largest_limit(@grade) } else { @backup_limit }
 }
 
+// An old save's limit is written down as its backup is changed, which the player can't see.
+pub fn Office.is_same_game(self, other: Office) -> Bool {
+  Office { ..self, backup_limit: @limit() } == Office { ..other, backup_limit: other.limit() }
+}
+
 // The backup cover that the office wants this season.
 pub fn Office.backing(self) -> Backing? {
   claim result?.threshold == @backup_threshold

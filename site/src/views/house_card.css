@@ -1,5 +1,5 @@
 .pricing { display: grid; grid-template-columns: 7rem 1fr; align-items: center; gap: 6px 10px }
-.pricing input { width: 100%; min-width: 0 }
+.pricing :global(input) { width: 100%; min-width: 0 }
 
 /* The message comes and goes as a price is typed, so its line is always there. */
 .problem { grid-column: 1 / -1; min-height: 1.2em; margin-block: -3px; font-size: 0.85rem; line-height: 1.2 }

@@ -8,7 +8,7 @@ import ../rules/market { Grade, Offer }
 import ../rules/money { Dollars, dollars }
 import ../rules/price_text { read_price }
 import ../selection
-import ./parts { Card, Figure }
+import ./parts { Card, Figure, GameSlider }
 
 table wanted_grades(lowest: Grade) -> Str {
   :a => "A only"
@@ -128,8 +128,7 @@ view Pricing(door: Door) {
         :mistyped => return
       }}
     />
-    <input
-      type="range"
+    <GameSlider
       aria-label="Slide your price"
       min="0"
       max={door.needs.budget + door.needs.budget / 10}

@@ -1,5 +1,6 @@
 // Small pieces that several panels use.
 import icons { Icon }
+import ../game
 import ../paint/colors
 import ../rules/money { dollars }
 import ../rules/settlement { Split, add_up }
@@ -11,6 +12,20 @@ pub view Figure(label: Str, value: Str, ...div) {<div ...><dt>{label}</dt><dd>{v
 // One entry of a legend.
 pub view Key(color: Literal, label: Str, ...span) {
   <span class="key" ...><i style.color={color}></i>{label}</span>
+}
+
+// A slider that changes the game. Its slide ends when it's let go, and a run of its keys when it's
+// pressed or focused afresh. It may lose the focus with no blur, as when its card is closed.
+pub view GameSlider(...input) {
+  <input
+    type="range"
+    on.focus={game.end_slide()}
+    on.pointerdown={game.end_slide()}
+    on.pointerup={game.end_slide()}
+    // A swipe that turns into a scroll has no pointerup.
+    on.touchend={game.end_slide()}
+    ...
+  />
 }
 
 // The card that floats over the map, about whatever has been chosen.

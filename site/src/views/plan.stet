@@ -7,7 +7,7 @@ import ../rules/outlook { least_backup_fee }
 import ../rules/world { sample_year_count, season_count }
 import ./bad_years { BadYears }
 import ./house_card { go_to_price, is_price_mistyped }
-import ./parts { Figure }
+import ./parts { Figure, GameSlider }
 
 // The amounts that the slider stops at. They spread out, to suit an office of any size.
 const thresholds: List<Dollars> = [
@@ -61,8 +61,7 @@ view Backup() {
       <p>
         "Your backer pays the season's claims above " <b class="threshold">{dollars(threshold)}</b>
       </p>
-      <input
-        type="range"
+      <GameSlider
         aria-label="Where the backer takes over"
         aria-valuetext={dollars(threshold)}
         min="0"
@@ -72,8 +71,7 @@ view Backup() {
       />
       limit = game.office.limit() else @most
       <p>"It pays no more than a limit of " <b class="limit">{dollars(limit)}</b></p>
-      <input
-        type="range"
+      <GameSlider
         aria-label="The most that the backer pays"
         aria-valuetext={dollars(limit)}
         min="1"
