@@ -41,6 +41,8 @@ A *handler* is the code that runs for a press, a key or any other event.
 - Only tested: when a slide ends, and what it began with. Drawn runs of drags, swipes, taps and keys on each slider are compared with a plain stack.
 - A limit: a swipe that begins on a slider may move it, even if it was meant to scroll the page. Undo takes that back.
 
+**Undo's key takes back one step in the price field too,** and the field then shows the offer. If the field holds text that hasn't been entered, or is mistyped, the key only puts back the standing price. Other text fields keep the key for their own typing. This is only tested, with drawn typing beside a plain stack.
+
 **After Undo, every figure is what it was before the press that was taken back.** The game is saved as after any other move. A report comes back whole, with its storms on the map, and they don't play again.
 - Only tested: two random games compare the saved office and the page's figures with those from before each step. They use no slider and type no price, so after those it's mostly the settings that are compared. A report's text and some of its map's pixels are compared with a reload's.
 

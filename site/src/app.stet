@@ -16,6 +16,7 @@ import ./views/plan { Plan }
 import ./views/report { Report }
 import ./views/stage { Stage }
 import ./views/top_bar { TopBar }
+import ./views/undo { take_back, undo_keys }
 
 // No handler, on any screen, can write in the ledger except by closing a season.
 claim never uses Office.record except [close_season]
@@ -33,20 +34,10 @@ type Command = undo | close_card | help
 
 // As a const, this would stop the proof above, which can't show that these keys are valid.
 live commands: List<shortcuts.Command<Command>> = [
-  shortcuts.Command { id: :undo, label: "Undo", keys: "mod+z" },
+  shortcuts.Command { id: :undo, label: "Undo", keys: undo_keys },
   shortcuts.Command { id: :close_card, label: "Close a card", keys: "escape" },
   shortcuts.Command { id: :help, label: "Show this help", keys: "?" },
 ]
-
-// A report, an ending or another chain comes back as after a reload: on the map, with no card.
-fn take_back() {
-  seed = game.office.seed
-  if not game.take_back() { return }
-  if game.office.is_selling and game.office.seed == seed { return }
-  selection.choose(none)
-  Window.scroll("desk", 0, 0)
-  Window.scroll_into_view("top-bar")  // On a phone, the map may be out of sight.
-}
 
 view Page() {
   var listener = shortcuts.Listener()

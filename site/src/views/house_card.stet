@@ -2,6 +2,7 @@
 import browser
 import icons { Icon }
 import page
+import widgets/shortcuts
 import ../game
 import ../rules/door { Door }
 import ../rules/market { Grade, Offer }
@@ -9,6 +10,7 @@ import ../rules/money { Dollars, dollars }
 import ../rules/price_text { read_price }
 import ../selection
 import ./parts { Card, Figure, GameSlider }
+import ./undo { take_back, undo_keys }
 
 table wanted_grades(lowest: Grade) -> Str {
   :a => "A only"
@@ -91,6 +93,8 @@ fn field_text(price: Dollars?) -> Text { price.map(it => "{it}") else "" }
 view Pricing(door: Door) {
   live asking = door.asking_price()
   var typed = field_text(door.asking_price())
+  var entered = field_text(door.asking_price())  // The office's price, as the field last showed it.
+  var listener = shortcuts.Listener()
   live is_mistyped = read_price(@typed) == :mistyped
 
   task follow_price {
@@ -103,6 +107,19 @@ view Pricing(door: Door) {
   fn show_price() {
     text = field_text(game.doors.get(door.house.id)?.asking_price())
     if read_price(@typed) != read_price(text) { @typed = text }
+    @entered = @typed
+  }
+
+  // The page's shortcuts leave Undo's key to a text field, where it would only change the text.
+  fn undo_on(key: KeyEvent) {
+    command = shortcuts.Command { id: true, label: "Undo", keys: undo_keys }
+    if @listener.press(KeyEvent { ..key, in_text_field: false }, [command]) is none { return }
+    if @typed == @entered {
+      take_back()
+    } else {
+      @typed = field_text(@asking)
+      @entered = @typed
+    }
   }
 
   fn ask(price: Dollars?) {
@@ -122,6 +139,7 @@ view Pricing(door: Door) {
       value={edit @typed}
       // Catching up later would drop the price, in the very press that may start the season.
       on.focus={game.catch_up()}
+      on.keydown={undo_on(event)}
       on.change={match read_price(@typed) {
         :price(price) => ask(price)
         :blank => ask(none)

@@ -1,0 +1,15 @@
+// Undo, for its button and its key.
+import ../game
+import ../selection
+
+pub const undo_keys = "mod+z"
+
+// A report, an ending or another chain comes back as after a reload: on the map, with no card.
+pub fn take_back() {
+  seed = game.office.seed
+  if not game.take_back() { return }
+  if game.office.is_selling and game.office.seed == seed { return }
+  selection.choose(none)
+  Window.scroll("desk", 0, 0)
+  Window.scroll_into_view("top-bar")  // On a phone, the map may be out of sight.
+}
