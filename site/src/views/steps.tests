@@ -21,12 +21,17 @@ pub fn open_office(island: Str = "Conch Key") -> BrowserTab {
   tab
 }
 
-// Opens on an island of a new game, covers each of its streets and switches the backup on.
-pub fn back_whole_island(seed: Seed, island: Str) -> BrowserTab {
+// Opens on an island of a new game, and covers each of its streets.
+pub fn cover_whole_island(seed: Seed, island: Str) -> BrowserTab {
   tab = resume(Office(seed))
   tab.click(island)
   tab.click("Open your office here")
   for street in streets_on_card(tab) { tab.click("Cover {street}") }
+  tab
+}
+
+pub fn back_whole_island(seed: Seed, island: Str) -> BrowserTab {
+  tab = cover_whole_island(seed, island)
   tab.click("Backup cover")
   tab
 }
