@@ -1,6 +1,9 @@
 // What the player needs to see is in view, in a small window too.
+import json
 import test_tabs { BrowserTab, css, wait }
-import ./views/steps { cover_whole_island, figure, is_in_window, map }
+import ./views/steps {
+  cover_whole_island, figure, is_in_window, map, overstretched_office, resume, windows,
+}
 
 with test_tabs
 
@@ -26,4 +29,54 @@ test "on a phone that's held sideways, all six islands are in view while the cla
   }
 
   expect tab.is_visible("11 claims") and figure(tab, "Left unpaid") == "$156,652"
+}
+
+// The map isn't zoomed, and all of its frame is in view.
+fn shows_whole_map(tab: BrowserTab, window: (Int, Int)) -> Bool {
+  is_in_view(tab, css(map), window) and tab.is_disabled("Zoom out")
+}
+
+test "in any window, the storms have the whole map, wherever the player was looking" {
+  set_time_limit(180s)
+  (press, focus) =
+    each(("Zoom in", "New game"), ("Map", "Backup cover"), ("Households", "Backup cover"))
+  tab = resume(overstretched_office())
+  tab.set_frame_rate(2)
+  for window in windows {
+    tab.store(:unsent, "office", json.encode(overstretched_office()))
+    tab.resize(window.0, window.1)
+    tab.click(press)
+    tab.focus(focus)
+    tab.click("Let the storms come")
+    expect tab.is_visible("0 claims") and shows_whole_map(tab, window)
+    wait(1s)
+    tab.click("Skip to the end")
+    expect shows_whole_map(tab, window)
+  }
+}
+
+test "the map stays in view as the phone is turned, a place is chosen or the player comes back" {
+  set_time_limit(180s)
+  (long, short) = each((844, 390), (640, 360))
+  tab = resume(overstretched_office())
+  tab.set_frame_rate(2)
+  tab.resize(short, long)
+  tab.click("Let the storms come")
+  for window in [(long, short), (short, long), (long, short)] {
+    tab.resize(window.0, window.1)
+    expect shows_whole_map(tab, window)
+    for presses in [["Ledger", "Map"], ["Households", "1 Nutmeg Lane"], ["Close", "Conch Key"]] {
+      for target in presses { tab.click(target) }
+      expect tab.is_visible("Skip to the end") and shows_whole_map(tab, window)
+    }
+  }
+}
+
+test "on a phone, the cash stays in view above the storms if there's room" {
+  tab = resume(overstretched_office())
+  tab.set_frame_rate(2)
+  tab.resize(360, 640)
+  tab.focus("Backup cover")
+  tab.click("Let the storms come")
+  expect is_in_view(tab, css("{map}, .standing"), (360, 640))
 }
