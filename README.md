@@ -96,9 +96,9 @@ A *handler* is the code that runs for a press, a key or any other event.
 - Proved: that holds of each season's outcome, and of each entry that's added to the ledger.
 - Only tested: that the page won't start a season whose fee can't be afforded.
 
-**Every storm is on show before its first claim strikes, and until its last has,** unless the player skips ahead, reloads or has asked for less motion.
+**Every storm is on show before its first claim strikes, and until its last has,** unless the player skips ahead, looks elsewhere, reloads or has asked for less motion. Once the storms start, the whole map is in view and clear of the desk's button, in any window down to 360 × 640, held either way. It comes back into view if the phone is turned, or the player returns from another screen.
 - Proved: the stretch of track that's chosen for showing begins before each claim and ends after it, with room for the storm to fade and for a slow frame.
-- Only tested: that the page chooses it by that storm's claims, and then shows the storm all along it.
+- Only tested: that the page chooses it by that storm's claims, and then shows the storm all along it. So is the map's place in the window, in nine sizes.
 
 **A storm has a calm eye and a destructive ring.** The eye spares no house, since the ring passes over it first.
 - Proved: the wind is calm in the eye and at its peak in the ring. Calm wind does no damage, one storm's claim is never more than the house is worth, and shutters never add damage.

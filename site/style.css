@@ -127,13 +127,13 @@ h2, h3 { font-family: var(--font-heading); letter-spacing: 0 }
 
 /* On a small screen, the card and the desk go below the map, and the main button stays in reach. */
 @media (max-width: 900px), (max-height: 540px) {
-  .game { display: block; height: auto; min-height: 100dvh; padding-bottom: 8rem }
+  :root { --footer-room: 8rem; scroll-padding-bottom: var(--footer-room) }
+  .game { display: block; height: auto; min-height: 100dvh; padding-bottom: var(--footer-room) }
   .stage { display: block }
   .map-card { position: static; width: auto; max-height: none; margin: 4px 10px 10px; box-shadow: none }
   .welcome h2 { font-size: 1.6rem }
   .desk { border-left: 0 }
   .desk > footer { position: fixed; inset: auto 0 0; z-index: 4; padding-top: 7px }
   .chart-canvas { max-width: 34rem; margin-inline: auto }
-  .bulk-actions { position: fixed; inset: auto 10px 8.5rem }
-  :root { scroll-padding-bottom: 8rem }
+  .bulk-actions { position: fixed; inset: auto 10px 7.5rem }
 }

@@ -65,7 +65,11 @@ test "the map stays in view as the phone is turned, a place is chosen or the pla
   for window in [(long, short), (short, long), (long, short)] {
     tab.resize(window.0, window.1)
     expect shows_whole_map(tab, window)
-    for presses in [["Ledger", "Map"], ["Households", "1 Nutmeg Lane"], ["Close", "Conch Key"]] {
+    for presses in [
+      ["Ledger", "Map"],
+      ["Households", "2 Driftwood Walk"],
+      ["Tamarind", "Conch Key"],
+    ] {
       for target in presses { tab.click(target) }
       expect tab.is_visible("Skip to the end") and shows_whole_map(tab, window)
     }

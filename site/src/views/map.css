@@ -21,6 +21,7 @@ canvas:focus-visible { outline: 2px solid var(--primary); outline-offset: -2px }
 .stormy .sign { opacity: 0.3 }
 
 @media (max-width: 900px), (max-height: 540px) {
-  .map { width: 100%; height: auto; max-height: 70dvh; aspect-ratio: 6 / 5.2 }
+  /* All of it fits above the desk's footer, with a pixel at each end for a scroll that's rounded. */
+  .map { width: 100%; height: auto; max-height: min(70svh, 100svh - var(--footer-room) - 2px); aspect-ratio: 6 / 5.2; scroll-margin-block: 1px }
   .sign { translate: -50% -20%; min-height: 0; padding: 0 7px; font-size: 0.72rem }
 }

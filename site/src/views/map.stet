@@ -63,7 +63,15 @@ pub view IslandMap() {
     paint_map(fresh_pen(canvas, @camera.width, @camera.height) else return)
   }
 
-  <div class="map" class.stormy={playback.position is not none}>
+  // The player may turn the phone during the storms, or come back to them from another screen.
+  task keep_storms_in_view {
+    run while playback.position is not none
+    restart on @camera.width, @camera.height
+
+    Window.scroll_into_view("map-frame")
+  }
+
+  <div id="map-frame" class="map" class.stormy={playback.position is not none}>
     <canvas
       id="map"
       role="application"

@@ -24,7 +24,10 @@ fn let_storms_come() {
   }
 
   playback.start_season()
-  Window.scroll_into_view("top-bar")  // On a phone, the map may be out of sight.
+
+  // On a phone, the map may be out of sight. The cash is shown too, if there's room for both.
+  Window.scroll_into_view("top-bar")
+  Window.scroll_into_view("map-frame")
 }
 
 pub view Plan() {
