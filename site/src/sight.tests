@@ -1,8 +1,8 @@
 // What the player needs to see is in view, in a small window too.
 import json
-import test_tabs { BrowserTab, css, wait }
+import test_tabs { BrowserTab, css, open_tab, wait }
 import ./views/steps {
-  cover_whole_island, figure, is_in_window, map, overstretched_office, resume, windows,
+  cover_whole_island, figure, is_in_window, map, open_office, overstretched_office, resume, windows,
 }
 
 with test_tabs
@@ -83,4 +83,50 @@ test "on a phone, the cash stays in view above the storms if there's room" {
   tab.focus("Backup cover")
   tab.click("Let the storms come")
   expect is_in_view(tab, css("{map}, .standing"), (360, 640))
+}
+
+const heading = ".map-card h2"
+
+fn shows_card(tab: BrowserTab, title: Str, window: (Int, Int)) -> Bool {
+  tab.texts(css(heading)) == [title] and is_in_view(tab, css(heading), window)
+}
+
+// How far the page has scrolled.
+fn scrolled(tab: BrowserTab) -> F64 { -tab.bounding_box(css(".game")).y }
+
+test "on a phone, each house that's tapped in Households has its address in view" {
+  set_time_limit(180s)
+  tab = open_office()
+  tab.resize(390, 800)
+  tab.tap("Households")
+  addresses = tab.texts(css(".households td .link"))
+  expect addresses.size == 16
+  for address in addresses {
+    for target in ["Households", address] {
+      wait(1s)  // Otherwise a tap could count as the second of a pair.
+      tab.tap(target)
+    }
+
+    expect shows_card(tab, address, (390, 800))
+  }
+}
+
+test "on a phone, Map the worst and a bar bring the whole map into view" {
+  tab = cover_whole_island(2, "Conch Key")
+  tab.resize(390, 800)
+  for target in ["Map the worst", css("#bad-years")] {
+    tab.focus("Backup cover")
+    expect not shows_whole_map(tab, (390, 800))
+    wait(1s)
+    tab.tap(target)
+    expect shows_whole_map(tab, (390, 800))
+  }
+}
+
+test "an island's sign brings its card's heading into view, and on a laptop scrolls nothing" {
+  window = each((844, 390), (1280, 800))
+  tab = open_tab("/")
+  tab.resize(window.0, window.1)
+  tab.tap("Conch Key")
+  expect shows_card(tab, "Conch Key", window) and (scrolled(tab) == 0.0) == (window.0 == 1280)
 }
