@@ -2,7 +2,8 @@
 import json
 import test_tabs { BrowserTab, css, open_tab, wait }
 import ./views/steps {
-  cover_whole_island, figure, is_in_window, map, open_office, overstretched_office, resume, windows,
+  cover_whole_island, figure, house_pixel, is_in_window, map, open_office, press_at,
+  overstretched_office, resume, windows,
 }
 
 with test_tabs
@@ -129,4 +130,62 @@ test "an island's sign brings its card's heading into view, and on a laptop scro
   tab.resize(window.0, window.1)
   tab.tap("Conch Key")
   expect shows_card(tab, "Conch Key", window) and (scrolled(tab) == 0.0) == (window.0 == 1280)
+}
+
+test "in any window, every way of choosing a place or a year shows it" {
+  set_time_limit(180s)
+  window = each(windows)
+  tab = resume(overstretched_office())
+  tab.resize(window.0, window.1)
+  for (presses, title) in [
+    ("Conch Key", "Conch Key"),
+    ("5 Skiff Street", "5 Skiff Street"),
+    ("All of Conch Key", "Conch Key"),
+    ("Cover Skiff Street; Tamarind", "Tamarind"),
+    ("Households; 2 Driftwood Walk", "2 Driftwood Walk"),
+  ] {
+    for target in presses.split_text("; ") { tab.click(target) }
+    expect shows_card(tab, title, window)
+  }
+
+  for (first, target) in [("Zoom in", "Map the worst"), ("Ledger", css("#bad-years"))] {
+    tab.click(first)
+    tab.click(target)
+    expect shows_whole_map(tab, window)
+  }
+
+  press_at(tab, map, house_pixel(tab, 48))
+  expect shows_card(tab, "1 Nutmeg Lane", window)
+}
+
+test "a card that has been scrolled by itself shows its heading for the next choice" {
+  tab = resume(overstretched_office())
+  tab.resize(901, 541)
+  tab.click("Conch Key")
+  for island in ["Conch Key", "Belle Rive"] {
+    tab.scroll_by(css(".map-card"), 0.0, 40.0)
+    expect tab.bounding_box(css(heading)).y < tab.bounding_box(css(".map-card")).y
+    tab.click(island)
+    expect tab.bounding_box(css(heading)).y > tab.bounding_box(css(".map-card")).y
+  }
+}
+
+// A click() would scroll to its button first, so these only send it the event.
+test "wherever the page has been scrolled to, a choice scrolls it only if it's out of view" {
+  set_time_limit(180s)
+  (button, target) = each(("Conch Key", css(heading)), ("Map the worst", css(map)))
+  window = (844, 390)
+  tab = resume(overstretched_office())
+  tab.resize(window.0, window.1)
+  tab.click(button)
+  var outcomes = Set<Bool>()
+  for offset in [0, 112, 120, 128, 136, 170, 180, 190, 200, 430, 440, 450, 700] {
+    tab.scroll_by(css(".desk > footer"), 0.0, F64(offset) - scrolled(tab))
+    (before, was_in_view) = (scrolled(tab), is_in_view(tab, target, window))
+    tab.fire_event(button, "click")
+    expect is_in_view(tab, target, window) and (scrolled(tab) == before) == was_in_view
+    outcomes.add(was_in_view)
+  }
+
+  expect outcomes.size == 2
 }
