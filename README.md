@@ -100,6 +100,9 @@ A *handler* is the code that runs for a press, a key or any other event.
 - Proved: the stretch of track that's chosen for showing begins before each claim and ends after it, with room for the storm to fade and for a slow frame.
 - Only tested: that the page chooses it by that storm's claims, and then shows the storm all along it. So is the map's place in the window, in nine sizes.
 
+**What the player chooses comes into view.** In those same windows, choosing a house or an island shows its card's heading, and "Map the worst" or a bar shows the whole map. Nothing scrolls if that's in view already. This is only tested.
+- A limit: while the storms are crossing, the map comes first. In a window with no room for both, the card stays below it.
+
 **A storm has a calm eye and a destructive ring.** The eye spares no house, since the ring passes over it first.
 - Proved: the wind is calm in the eye and at its peak in the ring. Calm wind does no damage, one storm's claim is never more than the house is worth, and shutters never add damage.
 - Only tested: that a house under the eye feels the ring's wind.
@@ -115,6 +118,8 @@ Everything else is only tested, including the islands, the sample years and thei
 - The briefing tells of a changed rate and a newly allowed limit even with the cover off. It doesn't call an old save's first limit a cut.
 - Cover and Drop foretell whenever they'd change an offer, even if the bankrupt years would stay the same.
 - When Undo brings back a report, an ending or another chain, it shows the map and closes any card. Otherwise it leaves the player looking at the same thing.
+- A card whose heading was out of view comes in as far as it fits. "Map the worst" and a bar also zoom the map out, while "A worse year" and "A milder year" neither scroll nor zoom.
+- A price slider with no offer rests at $0, so a drag that ends there offers a free policy, which is a step.
 - Starting a new game isn't a step if the game in hand is an untouched one on that chain.
 - The chart's dashed line is the amount of your funds. A bar's red begins higher, by what the backer has paid below it.
 - A house is mended between storms, and its deductible applies to each one. Your offer always has the largest deductible that the household accepts.
@@ -124,7 +129,7 @@ Everything else is only tested, including the islands, the sample years and thei
 
 ## The code
 
-In site/src, rules/ has the rules, with no vars or views. game.stet, playback.stet and selection.stet hold the state, paint/ draws on the canvases, and views/ has the markup. A save holds only the office and its seed, so a change to how worlds are made would change the islands under a saved game.
+In site/src, rules/ has the rules, with no vars or views. game.stet, playback.stet and selection.stet hold the state, sight.stet scrolls to what's chosen, paint/ draws on the canvases, and views/ has the markup. A save holds only the office and its seed, so a change to how worlds are made would change the islands under a saved game.
 
 The page uses Stet's look, data_table, dialog, tabs, tooltips, shortcuts, icons, undo and gestures. It leaves these parts:
 - zoomable's frame, because the map is painted afresh at each scale to stay sharp. It does use zoomable's rules and buttons.

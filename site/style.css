@@ -53,7 +53,7 @@ h2, h3 { font-family: var(--font-heading); letter-spacing: 0 }
   background: #0b1a27f2;
   box-shadow: 0 10px 30px #0006;
 }
-.map-card > header { display: flex; align-items: start; justify-content: space-between }
+.map-card > header { display: flex; align-items: start; justify-content: space-between; scroll-margin-top: 15px }
 .map-card h2 { font-size: 1.45rem; line-height: 1.15 }
 .welcome { gap: 14px; padding: 22px }
 .welcome h2 { font-size: 2.2rem; line-height: 1.05 }

@@ -2,6 +2,7 @@
 import ./game
 import ./rules/storm { Storm }
 import ./rules/world { Seed }
+import ./sight
 
 pub type Selection = island(index: Size) | house(id: Size) | bad_year(rank: Size)
 
@@ -33,6 +34,7 @@ pub live past_hurricanes: List<Storm> = match @chosen {
 pub fn choose(selection: Selection?) {
   @latest = selection.map(it => (game.office.seed, it))
   @screen = :map
+  if selection is some(:island(_) | :house(_)) { sight.show_card() }
 }
 
 pub fn show(wanted: Screen) { @screen = wanted }

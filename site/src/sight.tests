@@ -141,7 +141,7 @@ test "in any window, every way of choosing a place or a year shows it" {
     ("Conch Key", "Conch Key"),
     ("5 Skiff Street", "5 Skiff Street"),
     ("All of Conch Key", "Conch Key"),
-    ("Cover Skiff Street; Tamarind", "Tamarind"),
+    ("Cover Skiff Street; Belle Rive", "Belle Rive"),
     ("Households; 2 Driftwood Walk", "2 Driftwood Walk"),
   ] {
     for target in presses.split_text("; ") { tab.click(target) }

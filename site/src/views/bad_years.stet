@@ -7,7 +7,13 @@ import ../paint/colors
 import ../rules/money { dollars, short_dollars }
 import ../rules/world { sample_year_count, sample_year_name }
 import ../selection
+import ./map { show_whole_map }
 import ./parts { Card, Figure, Key, SplitFigures }
+
+fn map_year(rank: Size) {
+  selection.choose(:bad_year(rank))
+  show_whole_map()
+}
 
 pub view BadYears() {
   task repaint {
@@ -22,7 +28,7 @@ pub view BadYears() {
     <header>
       <h2>"Your {bar_count} worst years in {sample_year_count}"</h2>
       if game.outlook.policies > 0 {
-        <button class="link" on.click={selection.choose(:bad_year(0))}>"Map the worst"</button>
+        <button class="link" on.click={map_year(0)}>"Map the worst"</button>
       }
     </header>
     <div class="chart">
@@ -32,7 +38,7 @@ pub view BadYears() {
         role="img"
         aria-label="A chart of sample years. The worst brings {dollars(game.outlook.years[0].claimed)} of claims."
         // A finger's pointerup would be too soon, since a typed price isn't saved until after it.
-        on.mouseup={selection.choose(:bad_year(rank_at(event.x * chart_width / event.width)))}
+        on.mouseup={map_year(rank_at(event.x * chart_width / event.width))}
       ></canvas>
       if game.outlook.policies == 0 {
         <p class="hint">"Cover a roof, and see here what a bad year would cost you."</p>

@@ -8,6 +8,7 @@ import ../paint/pen { Pen, at, fresh_pen }
 import ../playback
 import ../rules/point { Point }
 import ../selection { Selection }
+import ../sight
 import ./scene { paint_scene }
 
 // A press this near a house, or an island's center, chooses it.
@@ -40,6 +41,11 @@ fn measure(canvas: HTMLCanvasElement) {
 
 fn zoom_by(scale: F64) {
   @camera.follow(Motion { x: @camera.width / 2.0, y: @camera.height / 2.0, scale })
+}
+
+pub fn show_whole_map() {
+  zoom_by(0.0)
+  sight.show_map()
 }
 
 // The storms need the whole map.

@@ -30,8 +30,8 @@ pub view GameSlider(...input) {
 
 // The card that floats over the map, about whatever has been chosen.
 pub view Card(title: Str, subtitle: Str, children: view()) {
-  <section class="map-card" aria-label={title}>
-    <header>
+  <section id="card" class="map-card" aria-label={title}>
+    <header id="card-header">
       <hgroup><h2>{title}</h2><p class="muted">{subtitle}</p></hgroup>
       <button class="icon ghost small" aria-label="Close" on.click={selection.choose(none)}>
         <Icon name={icons.x}/>
