@@ -37,8 +37,8 @@ A *handler* is the code that runs for a press, a key or any other event.
 - A limit: it remembers the latest 1,000 steps.
 
 **A slide is one step, or none if it leaves the game as it was.** It ends when the slider is let go. A run of key presses on one slider is one slide, until the focus leaves it or another step is taken or taken back.
-- Proved: a move that changes nothing adds no step, and nor does a slide that comes back to its start.
-- Only tested: when a slide ends, and what it began with. Drawn runs of drags, swipes, taps and keys on each slider are compared with a plain stack.
+- Proved: a move that changes nothing adds no step, and nor does a slide that comes back to its start. A press or a new slide that changes the game leaves a step to take back.
+- Only tested: what counts as the same game, when a slide ends, and that Undo brings back what it began with. Drawn runs of drags, swipes, taps and keys on each slider are compared with a plain stack.
 - A limit: a swipe that begins on a slider may move it, even if it was meant to scroll the page. Undo takes that back.
 
 **Undo's key takes back one step in the price field too,** and the field then shows the offer. If the field holds text that hasn't been entered, or is mistyped, the key only puts back the standing price. Other text fields keep the key for their own typing. This is only tested, with drawn typing beside a plain stack.

@@ -8,6 +8,7 @@ pub type Slider = price(house: Size) | threshold | limit
 data Slide { slider: Slider, start: Office, is_step: Bool }
 
 pub type UndoSteps { history: undo.History<Office>, slide: Slide? = none }
+  claim @history.max_steps == 1000
 
 pub fn UndoSteps.new() -> UndoSteps { UndoSteps { history: undo.History<Office>.new() } }
 
@@ -23,6 +24,10 @@ pub fn UndoSteps.add(edit self, before: Office, after: Office, slider: Slider?) 
       and after.is_same_game(slide.start) {
     identical(@history, old @history) and @can_undo() == @history.can_undo()
   }
+
+  // A press or a new slide that changes the game leaves a step to take back at once.
+  spec is_new_step = slider is none or slider != old @slide?.slider
+  claim if is_new_step and not after.is_same_game(before) { @can_undo() }
 
   if after.is_same_game(before) { return }
   if slider != @slide?.slider { @end_slide() }
@@ -43,6 +48,10 @@ pub fn UndoSteps.end_slide(edit self) {
 
 // Returns false if there's no step.
 pub fn UndoSteps.take_back(edit self, edit office: Office) -> Bool {
+  claim result == old @can_undo()
+  claim if not result { identical(office, old office) }
+  claim if old @slide is some(slide) and slide.is_step { identical(office, slide.start) }
+
   @end_slide()
   @history.undo(edit office)
 }
