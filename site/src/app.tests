@@ -1,7 +1,7 @@
 import json
 import test_tabs { TabStorageArea, css, open_tab, role }
-import ./rules/outcome { play_shrewdly }
-import ./views/steps { figure, open_office, overstretched_office, resume, skip_the_storms }
+import ./helpers/offices { overstretched_office, play_shrewdly }
+import ./views/steps { figure, open_office, resume, skip_the_storms }
 
 with test_tabs
 

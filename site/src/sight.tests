@@ -1,9 +1,10 @@
 // What the player needs to see is in view, in a small window too.
 import json
 import test_tabs { BrowserTab, css, open_tab, wait }
+import ./helpers/offices { overstretched_office }
 import ./views/steps {
-  cover_whole_island, figure, house_pixel, is_in_window, map, open_office, press_at,
-  overstretched_office, resume, windows,
+  cover_whole_island, figure, house_pixel, is_in_window, map, open_office, press_at, resume,
+  windows,
 }
 
 with test_tabs

@@ -1,6 +1,5 @@
 // What an office's ledger adds up to.
 import ./office { Entry, Office, starting_cash }
-import ./settlement { Split }
 
 // The cash at the end of each season.
 pub fn cash_history(ledger: [Entry]) -> List<Int> {
@@ -16,19 +15,4 @@ pub fn reputation(office: Office) -> Str {
     1200..=2499 => "A pillar of the islands"
     else => "The calm in the eye"
   }
-}
-
-test "a reputation goes by the cash, unless a claim was left unpaid" {
-  (premiums, unpaid, expected) = each(
-    (399_999, 0, "A shingle by the harbor"),
-    (400_000, 0, "A name that people trust"),
-    (2_300_000, 0, "The calm in the eye"),
-    (2_300_000, 1, "Blown away"),
-  )
-  var office = Office(1)
-  office.record(
-    Entry { policies: 1, premiums, backup: 0, building: 0, claims: Split { unpaid } },
-    :a,
-  )
-  expect reputation(office) == expected
 }

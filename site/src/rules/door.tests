@@ -1,31 +1,5 @@
-import ./office { Entry }
-import ./settlement { Split }
+import ../helpers/offices { office_after, record_season }
 import ./world { tiny_world }
-
-// An office in the tiny world, with both branches open and so $175,000 in cash.
-pub fn office_after(orders: [Order]) -> Office {
-  var office = Office(1)
-  for order in [Order.open_branch(0), :open_branch(1)] + orders {
-    expect office.follow(order, tiny_world())
-  }
-
-  office
-}
-
-// The same office, after so many seasons in which no money came or went.
-pub fn office_in_season(season: Int, orders: [Order]) -> Office {
-  var office = office_after(orders)
-  for _ in 0..season { next_season(edit office, :b) }
-
-  office
-}
-
-fn next_season(edit office: Office, grade: Grade) {
-  office.record(
-    Entry { policies: 0, premiums: 0, backup: 0, building: office.building, claims: Split {} },
-    grade,
-  )
-}
 
 test "the office has to beat a rival by a dollar" {
   doors = doors_of(tiny_world(), office_after([:set_price(0, 4999), :set_price(1, 5000)]))
@@ -36,7 +10,7 @@ test "the office has to beat a rival by a dollar" {
 
 test "customers leave when rivals cut their prices, or when the office's grade is too low" {
   var office = office_after([:set_price(0, 4999), :set_price(1, 4000), :set_price(2, 4000)])
-  next_season(edit office, :c)
+  record_season(edit office, grade: :c)
   doors = doors_of(tiny_world(), office)
   expect doors.map(door => door.is_customer()) == [false, true, false]
   expect doors.map(door => door.top_price()) == [4499, 4499, none]

@@ -1,5 +1,5 @@
 // Whole games in the stormy world, played beside a plain model that shares no code with the rules.
-import ./door { office_after }
+import ../helpers/offices { office_after }
 import ./office { Entry }
 import ./outcome { close_season, outcome_of }
 import ./settlement { Split }

@@ -1,11 +1,9 @@
+import ../helpers/offices { record_season }
 import ./world { tiny_world }
 
-const quiet_season = Entry {
-  policies: 1,
-  premiums: 900,
-  backup: 200,
-  building: 0,
-  claims: Split {},
+// A season that brings $700, less its claims.
+fn pass_season(edit office: Office, grade: Grade, claims: Split = Split {}) {
+  record_season(edit office, policies: 1, premiums: 900, fee: 200, claims: claims, grade: grade)
 }
 
 test "the first branch is free, the second isn't, and neither can be bought twice" {
@@ -28,7 +26,7 @@ test "an office can spend its last dollar, and no more" {
   left = each(3999, 4000)
   var office = Office(1)
   office.follow(:open_branch(0), tiny_world())
-  office.record(Entry { ..quiet_season, claims: Split { office: 200_700 - left } }, :b)
+  pass_season(edit office, :b, claims: Split { office: 200_700 - left })
   expect office.follow(:fit_shutters(0), tiny_world()) == (left == 4000)
 }
 
@@ -36,7 +34,7 @@ test "the game ends after the last season" {
   var office = Office(1)
   for season in 0..15 {
     expect office.is_selling and office.season() == season
-    office.record(quiet_season, :a)
+    pass_season(edit office, :a)
   }
 
   expect office.is_finished() and not office.is_selling and not office.is_bankrupt()
@@ -46,7 +44,7 @@ test "the game ends after the last season" {
 test "one unpaid dollar is bankruptcy, and an empty safe alone isn't" {
   unpaid = each(0, 1)
   var office = Office(1)
-  office.record(Entry { ..quiet_season, claims: Split { office: 200_700, unpaid } }, :c)
+  pass_season(edit office, :c, claims: Split { office: 200_700, unpaid })
   expect office.is_bankrupt() == (unpaid == 1) and office.is_selling == (unpaid == 0)
   expect office.grade == (if unpaid == 0 { :c } else { :b })
 }
@@ -57,7 +55,7 @@ test "a saved office comes back the same, unless its cash has been tampered with
     office.follow(order, tiny_world())
   }
 
-  office.record(Entry { ..quiet_season, building: 4000 }, :a)
+  pass_season(edit office, :a)
   saved = json.encode(office)
   expect json.try_decode<Office>(saved) == office
   expect json.try_decode<Office>(saved.replace("196700", "999999")) is none
@@ -66,7 +64,7 @@ test "a saved office comes back the same, unless its cash has been tampered with
 test "a limit needs cover, and a grade that allows it" {
   (grade, most) = each((Grade.a, 400_000), (Grade.b, 250_000), (Grade.c, 100_000))
   var office = Office(1)
-  office.record(quiet_season, grade)
+  pass_season(edit office, grade)
   expect not office.follow(:set_limit(50_000), tiny_world()) and office.limit() is none
   expect office.follow(:set_backup(0), tiny_world()) and office.limit() == most
   expect not office.follow(:set_limit(most + 50_000), tiny_world())
@@ -79,7 +77,7 @@ test "a limit is cut to fit a lower grade, and doesn't come back with a higher o
   var office = Office(1)
   office.follow(:set_backup(0), tiny_world())
   for (grade, limit) in [(Grade.a, 250_000), (:c, 100_000), (:a, 100_000)] {
-    office.record(quiet_season, grade)
+    pass_season(edit office, grade)
     expect office.limit() == limit
   }
 }
@@ -112,6 +110,6 @@ test "an old save's rate is what its whole ledger has earned, unless its storms 
 
   // Only cover that was sold without a limit starts at the most that the next grade allows.
   office.stop_selling()
-  office.record(quiet_season, :a)
+  pass_season(edit office, :a)
   expect office.rate() == 155 and office.limit() == (if is_selling { 100_000 } else { 400_000 })
 }

@@ -1,14 +1,10 @@
-import ./door { office_after, office_in_season }
+import ../helpers/offices {
+  office_after, office_in_season, outcome_for, play_shrewdly, sell_shrewdly,
+}
 import ./office { Order }
 import ./world { Seed, stormy_world, tiny_world }
 
 const everyone: List<Order> = [:set_price(0, 3000), :set_price(1, 1000), :set_price(2, 1000)]
-
-// What the storms would do if selling stopped now.
-fn outcome_for(world: World, take office: Office) -> Outcome {
-  office.stop_selling()
-  outcome_of(world, office) else panic("the game is over")
-}
 
 test "one track brings a whole street's claims, from east to west" {
   claims = outcome_for(tiny_world(), office_after(everyone + [:fit_shutters(0)])).claims
@@ -68,40 +64,6 @@ test "each season brings its own storms, and their claims go in the ledger" {
   expect outcome.claims.map(it => Int(it.loss.amount)) == [from_ada, 23_000]
   close_season(edit office, world)
   expect office.ledger[season..].map(it => it.claims) == [Split { office: from_ada + 23_000 }]
-}
-
-// Sells to every household that's worth it. `kept_percent` is the backup's threshold as a part of
-// the cash, and a branch is opened when the cash is six times its price.
-pub fn sell_shrewdly(edit office: Office, world: World, first_island: Size, kept_percent: Size?) {
-  if office.cash >= 6 * office.branch_price() {
-    office.follow(
-      :open_branch((first_island + [0, 3, 1, 4, 2, 5, 5][office.branches.size]) % 6),
-      world,
-    )
-  }
-
-  for door in doors_of(world, office) { office.follow(door.shrewd_order(), world) }
-  office.follow(:set_backup(kept_percent.map(percent => office.cash * percent / 100)), world)
-}
-
-// Plays a whole game that way.
-pub fn play_shrewdly(
-  seed: Seed,
-  first_island: Size,
-  kept_percent: Size?,
-  seasons: Size = 15,
-) -> Office {
-  world = World(seed)
-  var office = Office(seed)
-  while not office.is_finished() and office.season() < seasons {
-    storms = outcome_for(world, office).storms
-    sell_shrewdly(edit office, world, first_island, kept_percent)
-    office.stop_selling()
-    expect outcome_for(world, office).storms == storms
-    close_season(edit office, world)
-  }
-
-  office
 }
 
 // Buys the largest limit too, and then drops the worst year's dearest roofs until it earns grade A.

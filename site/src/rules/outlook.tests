@@ -1,7 +1,6 @@
-import ./door { doors_of, office_after }
-import ./office { Entry, Order }
+import ../helpers/offices { office_after, record_season }
 import ./settlement { Split }
-import ./world { World, tiny_world }
+import ./world { tiny_world }
 
 const neighbors: List<Order> = [:set_price(0, 3000), :set_price(1, 2000)]
 
@@ -42,8 +41,7 @@ test "the last dollar of cash and premiums buys a backer, and with a dollar less
     (62_124, 0, Funds { cash: 67_124 }),
   )
   var office = office_after(neighbors + [:set_backup(80_000)])
-  claims = Split { office: office.cash - cash }
-  office.record(Entry { policies: 0, premiums: 0, backup: 0, building: 25_000, claims }, :b)
+  record_season(edit office, claims: Split { office: office.cash - cash })
   outlook = Outlook(tiny_world(), office, doors_of(tiny_world(), office))
   expect outlook.backup_quote == 67_125 and outlook.backup_paid == fee and outlook.funds == funds
 }
@@ -99,7 +97,6 @@ test "the rate multiplies the price of the risk, rounding up, and not the least 
   // These risks are priced at $1,007, $839 and $671.
   (threshold, fee) = each((277_000, 1259), (277_500, 1049), (278_000, 1000))
   var office = office_after(neighbors + [:set_backup(threshold)])
-  claims = Split { backer: 1 }
-  office.record(Entry { policies: 0, premiums: 0, backup: 0, building: 25_000, claims }, :b)
+  record_season(edit office, claims: Split { backer: 1 })
   expect Outlook(tiny_world(), office, doors_of(tiny_world(), office)).backup_paid == fee
 }

@@ -1,8 +1,8 @@
 import json
 import test_tabs { css, open_tab }
-import ../rules/outcome { play_shrewdly }
+import ../helpers/offices { overstretched_office, play_shrewdly }
 import ../rules/point { Point }
-import ./steps { color_at, figure, open_office, overstretched_office, resume, skip_the_storms }
+import ./steps { color_at, figure, open_office, resume, skip_the_storms }
 
 with test_tabs
 

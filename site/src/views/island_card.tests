@@ -1,8 +1,9 @@
 import random
 import test_tabs { BrowserTab, css, open_tab }
+import ../helpers/offices { overstretched_office }
 import ../rules/office { Order }
 import ../rules/world { World }
-import ./steps { figure, open_office, overstretched_office, resume, saved_office, skip_the_storms }
+import ./steps { figure, open_office, resume, saved_office, skip_the_storms }
 
 with test_tabs
 

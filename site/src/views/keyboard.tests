@@ -1,7 +1,8 @@
 // Whatever a mouse can do or find out, the keys can too.
 import test_tabs { BrowserTab, css, open_tab, role, wait }
+import ../helpers/offices { overstretched_office }
 import ../rules/world { World }
-import ./steps { map, overstretched_office, resume }
+import ./steps { map, resume }
 
 with test_tabs
 

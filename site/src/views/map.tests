@@ -1,6 +1,6 @@
 import test_tabs { BoundingBox, becomes_true, css, open_tab, wait }
-import ../rules/office { Entry, Office }
-import ../rules/outcome { sell_shrewdly }
+import ../helpers/offices { record_season, sell_shrewdly }
+import ../rules/office { Office }
 import ../rules/settlement { Split }
 import ../rules/world { World }
 import ./steps { color_at, house_pixel, map, open_office, pixel_of, press_at, resume }
@@ -52,8 +52,7 @@ fn office_with_long_briefing() -> Office {
   world = World(2)
   var office = Office(2)
   sell_shrewdly(edit office, world, 2, 50)
-  claims = Split { backer: 1 }
-  office.record(Entry { policies: 12, premiums: 0, backup: 0, building: 0, claims }, :a)
+  record_season(edit office, policies: 12, claims: Split { backer: 1 }, grade: :a)
   for house in 28..37 { office.follow(:withdraw(house), world) }
   office.follow(:set_price(38, 99_999), world)
   office.follow(:set_price(39, 9), world)

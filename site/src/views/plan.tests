@@ -1,5 +1,6 @@
 import test_tabs { css }
-import ../rules/office { Entry, Office, Order }
+import ../helpers/offices { record_season }
+import ../rules/office { Office, Order }
 import ../rules/settlement { Split }
 import ../rules/world { World }
 import ./bad_years { bar_color }
@@ -70,8 +71,7 @@ fn office_left_with(cash: Size, orders: [Order]) -> Office {
   world = World(2)
   var office = Office(2)
   for order in [Order.open_branch(3)] + orders { expect office.follow(order, world) }
-  claims = Split { office: office.cash - cash, backer: 500 }
-  office.record(Entry { policies: 1, premiums: 0, backup: 0, building: 0, claims }, :b)
+  record_season(edit office, policies: 1, claims: Split { office: office.cash - cash, backer: 500 })
   office
 }
 

@@ -1,10 +1,9 @@
 import test_tabs { becomes_true, css, open_tab, wait }
+import ../helpers/offices { overstretched_office }
 import ../rules/office { Office, Order }
 import ../rules/outcome { close_season }
 import ../rules/world { Seed, World }
-import ./steps {
-  color_at, figure, house_pixel, map, open_office, overstretched_office, resume, skip_the_storms,
-}
+import ./steps { color_at, figure, house_pixel, map, open_office, resume, skip_the_storms }
 
 with test_tabs
 

@@ -1,10 +1,9 @@
 // Pressing again where "On to" the next year was changes nothing.
 import test_tabs { BrowserTab, css, wait }
-import ../rules/outcome { play_shrewdly }
+import ../helpers/offices { overstretched_office, play_shrewdly }
 import ../rules/point { Point }
 import ./steps {
-  back_whole_island, figure, is_in_window, overstretched_office, press_at, resume, saved_office,
-  skip_the_storms, windows,
+  back_whole_island, figure, is_in_window, press_at, resume, saved_office, skip_the_storms, windows,
 }
 
 with test_tabs

@@ -2,7 +2,7 @@
 // were worked out by hand from its households' budgets, needs and rival quotes.
 import json
 import test_tabs { BoundingBox, BrowserTab, css, open_tab }
-import ../rules/office { Office, Order }
+import ../rules/office { Office }
 import ../rules/point { Point }
 import ../rules/world { Seed, World }
 
@@ -56,19 +56,6 @@ pub fn resume(office: Office) -> BrowserTab {
 
 pub fn saved_office(tab: BrowserTab) -> Office {
   json.decode<Office>(tab.stored(:unsent, "office") else panic("nothing has been saved"))
-}
-
-// This office has spent its cash down to $35,120, and covers two houses for $500 each. The first
-// season's storm Conrad brings their claims of $24,384 and then $13,725.
-pub fn overstretched_office(more_orders: [Order] = []) -> Office {
-  world = World(2)
-  var office = Office(2)
-  for island in 0..4 { office.follow(:open_branch(island), world) }
-  for house in [44, 47, 53] { office.follow(:fit_shutters(house), world) }
-  for house in [48, 54] { office.follow(:set_price(house, 500), world) }
-  for order in more_orders { office.follow(order, world) }
-
-  office
 }
 
 pub fn name_price(tab: BrowserTab, price: Str) {

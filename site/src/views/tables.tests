@@ -1,8 +1,8 @@
 import json
 import test_tabs { css, open_tab }
-import ../rules/outcome { play_shrewdly, sell_shrewdly }
+import ../helpers/offices { overstretched_office, play_shrewdly, sell_shrewdly }
 import ../rules/world { World }
-import ./steps { figure, open_office, overstretched_office, resume, skip_the_storms }
+import ./steps { figure, open_office, resume, skip_the_storms }
 
 with test_tabs
 

@@ -2,8 +2,8 @@
 import json
 import random
 import test_tabs { BrowserTab, css, open_tab, wait }
+import ../helpers/offices { play_shrewdly }
 import ../rules/office { Office }
-import ../rules/outcome { play_shrewdly }
 import ../rules/world { Seed }
 import ./steps {
   back_whole_island, color_at, figure, house_pixel, map, open_office, resume, saved_office,
