@@ -1,7 +1,9 @@
 import json
 import test_tabs { TabStorageArea, css, open_tab, role }
 import ./helpers/offices { overstretched_office, play_shrewdly }
-import ./views/steps { figure, open_office, resume, skip_the_storms }
+import ./helpers/pixels { map }
+import ./helpers/playing { open_office, price_slider, resume, skip_the_storms, start_new_game }
+import ./helpers/reading { figure, standing }
 
 with test_tabs
 
@@ -9,7 +11,7 @@ test "undo takes back one decision at a time, and a whole slide as one" {
   tab = open_office()
   tab.click("1 Nutmeg Lane")
   tab.click("Fit shutters, $3,800")
-  for price in ["1000", "2000", "3000"] { tab.type("Slide your price", price) }
+  for price in ["1000", "2000", "3000"] { tab.type(price_slider, price) }
   tab.click("Undo")
   expect figure(tab, "Roofs") == "0" and figure(tab, "Cash") == "$196,200"
   tab.press("control+z")
@@ -68,7 +70,7 @@ test "if the browser can't save, the player is told, and the storms still count"
   expect tab.has_text(role(:alert), "Your changes couldn't be saved on this device.")
   tab.press("control+z")
   tab.click("On to 2028")
-  expect tab.texts(css(".standing dd")) == ["2028", "$205,631", "5", "B"]
+  expect standing(tab) == "2028 $205,631 5 B"
 }
 
 // A test can't kill its browser, so this looks in the one area that outlasts that.
@@ -91,9 +93,7 @@ test "an earlier version's save goes on, and doesn't come back after a move or a
     expect figure(tab, "All claims") == "$38,109"
   }
 
-  tab.click("New game")
-  tab.type(css("dialog input"), "2")
-  tab.click("Start")
+  start_new_game(tab, 2)
   tab.reload()
   expect figure(tab, "Cash") == "$200,000"
 }
@@ -117,9 +117,9 @@ test "every screen fits a phone, and the storms bring the map into view" {
   }
 
   tab.click("Backup cover")
-  expect tab.bounding_box(css("#map")).y < 0.0
+  expect tab.bounding_box(css(map)).y < 0.0
   tab.click("Let the storms come")
-  expect tab.bounding_box(css("#map")).y > 0.0
+  expect tab.bounding_box(css(map)).y > 0.0
 }
 
 test "a save that can't be read gives a new game, and the player is told" {

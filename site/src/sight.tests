@@ -2,10 +2,9 @@
 import json
 import test_tabs { BrowserTab, css, open_tab, wait }
 import ./helpers/offices { overstretched_office }
-import ./views/steps {
-  cover_whole_island, figure, house_pixel, is_in_window, map, open_office, press_at, resume,
-  windows,
-}
+import ./helpers/pixels { bars, house_pixel, is_in_window, map, press_at, windows }
+import ./helpers/playing { cover_whole_island, open_office, resume }
+import ./helpers/reading { figure }
 
 with test_tabs
 
@@ -116,7 +115,7 @@ test "on a phone, each house that's tapped in Households has its address in view
 test "on a phone, Map the worst and a bar bring the whole map into view" {
   tab = cover_whole_island(2, "Conch Key")
   tab.resize(390, 800)
-  for target in ["Map the worst", css("#bad-years")] {
+  for target in ["Map the worst", css(bars)] {
     tab.focus("Backup cover")
     expect not shows_whole_map(tab, (390, 800))
     wait(1s)
@@ -149,7 +148,7 @@ test "in any window, every way of choosing a place or a year shows it" {
     expect shows_card(tab, title, window)
   }
 
-  for (first, target) in [("Zoom in", "Map the worst"), ("Ledger", css("#bad-years"))] {
+  for (first, target) in [("Zoom in", "Map the worst"), ("Ledger", css(bars))] {
     tab.click(first)
     tab.click(target)
     expect shows_whole_map(tab, window)

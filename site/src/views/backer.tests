@@ -1,27 +1,17 @@
 // The backer's terms, as the player meets them.
 import test_tabs { BrowserTab, becomes_true, css, open_tab }
-import ./steps {
-  back_whole_island, fee_and_odds, figure, open_office, saved_office, skip_the_storms,
-  streets_on_card,
+import ../helpers/playing {
+  back_whole_island, limit_slider, open_office, skip_the_storms, threshold_slider,
+}
+import ../helpers/reading {
+  claim_rows, cover, fee_and_odds, figure, saved_office, split_figures, streets_on_card,
 }
 
 with test_tabs
 
-const threshold_slider = "Where the backer takes over"
-const limit_slider = "The most that the backer pays"
-
-// The threshold, and then the limit.
-fn cover(tab: BrowserTab) -> Text { tab.texts(css(".threshold, .limit")).join(" ") }
-
 fn rate(tab: BrowserTab) -> Text { figure(tab, "Backer's rate") }
 
 fn news(tab: BrowserTab) -> List<Text> { tab.texts(css(".backer-news")) }
-
-// Each claim's house, and what the office paid, the backer paid and nobody paid.
-fn claim_rows(tab: BrowserTab) -> List<Text> {
-  cells = tab.texts(css(".claims-table tbody :is(td, th)")).filter(it => not it.is_empty())
-  List.filled_by(cells.size / 4, row => cells[4 * row..4 * row + 4].join(" "))
-}
 
 test "a lower limit costs less and leaves more bankrupt years, and the grade caps it" {
   tab = back_whole_island(2, "Conch Key")
@@ -48,7 +38,7 @@ test "once the limit is used up, the office pays alone" {
   expect rows.size == 11 and rows[8..].all(row => row.ends_with(" $0 $0"))
   expect rows[1] == "5 Mango Hollow $20,797 $336 $0"
   expect rows[7] == "2 Anchor Lane $32,499 $15,315 $0"
-  expect tab.texts(css(".split-figures dd")) == ["$172,465", "$250,000", "$0", "$422,465"]
+  expect split_figures(tab) == ["$172,465", "$250,000", "$0", "$422,465"]
   expect figure(tab, "Cash") == "$65,507"
   expect tab.bounding_box(css(".storms")).y > tab.bounding_box(css(".desk")).y
 }
@@ -79,7 +69,7 @@ test "an office with too low a limit goes bankrupt, and its backer still pays" {
   skip_the_storms(tab)
   rows = claim_rows(tab)
   expect rows[2].ends_with(" $20,721 $49,664 $0") and rows[6] == "2 Breakers Row $11,052 $0 $26,529"
-  expect tab.texts(css(".split-figures dd"))[..3] == ["$258,156", "$50,000", "$114,309"]
+  expect split_figures(tab)[..3] == ["$258,156", "$50,000", "$114,309"]
   tab.click("Close the books")
   expect tab.is_visible("Your office went bankrupt in 2027.")
 }
@@ -180,7 +170,7 @@ fn resume_old_save(is_selling: Bool) -> BrowserTab {
 test "an old save whose storms are in sight is settled as it was sold" {
   tab = resume_old_save(false)
   expect figure(tab, "Backer's fee") == "−$45,044"
-  expect tab.texts(css(".split-figures dd"))[..3] == ["$100,000", "$322,465", "$0"]
+  expect split_figures(tab)[..3] == ["$100,000", "$322,465", "$0"]
   expect tab.count(css(".used-up")) == 0
   tab.click("On to 2028")
   expect figure(tab, "Cash") == "$120,769" and figure(tab, "Grade") == "A"
@@ -193,7 +183,7 @@ test "an old save that's on sale has the largest limit, and keeps it once the st
   expect cover(tab) == "$100,000 $250,000" and figure(tab, "Backer's fee") == "−$27,841"
   tab.click("Let the storms come")
   tab.reload()
-  expect tab.texts(css(".split-figures dd"))[..3] == ["$172,465", "$250,000", "$0"]
+  expect split_figures(tab)[..3] == ["$172,465", "$250,000", "$0"]
   tab.click("On to 2028")
   expect figure(tab, "Cash") == "$65,507" and saved_office(tab).limit() == 250_000
 }

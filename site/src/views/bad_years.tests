@@ -1,21 +1,9 @@
 // The figures for Nutmeg Lane were added up outside the program, from its houses' yearly claims.
-import test_tabs { BrowserTab, css }
-import ../rules/point { Point }
-import ./steps { color_at, house_pixel, map, open_office, press_at }
+import test_tabs { css }
+import ../helpers/pixels { bar_color, bar_pixel, bars, color_at, house_pixel, map, press_at }
+import ../helpers/playing { limit_slider, open_office }
 
 with test_tabs
-
-const bars = "#bad-years"
-
-// The pixel of a bar that stands for an amount, while the chart's top is $400,000.
-fn bar_pixel(tab: BrowserTab, rank: Int, thousands: Int) -> Point {
-  unscaled = Point { x: 52.2 + 12.48 * F64(rank), y: 158.0 - 150.0 * F64(thousands) / 400.0 }
-  unscaled * (tab.bounding_box(css(bars)).width / 360.0)
-}
-
-pub fn bar_color(tab: BrowserTab, rank: Int, thousands: Int) -> Text {
-  color_at(tab, bars, bar_pixel(tab, rank, thousands))
-}
 
 test "the chart's bars are as tall as their claims, and red above the office's funds" {
   tab = open_office()
@@ -54,7 +42,7 @@ test "a bar goes back to the office's color where the backer runs out" {
   tab = open_office()
   tab.click("Cover Nutmeg Lane")
   tab.click("Backup cover")
-  tab.type("The most that the backer pays", "1")
+  tab.type(limit_slider, "1")
 
   // The backer pays from $100k to $150k, so the office's $216k last until $266k of the $330k.
   expect [90, 108, 142, 158, 258, 274, 322].map(amount => bar_color(tab, 0, amount))

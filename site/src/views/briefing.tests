@@ -1,12 +1,13 @@
 import test_tabs { css }
-import ./steps { figure, open_office, skip_the_storms }
+import ../helpers/playing { open_office, price_slider, skip_the_storms }
+import ../helpers/reading { figure }
 
 test "the briefing tells of new prices and refusals, and one press reprices every offer"
     with test_tabs {
   tab = open_office()
   tab.click("Cover Nutmeg Lane")
   tab.click("1 Nutmeg Lane")
-  tab.type("Slide your price", "5900")
+  tab.type(price_slider, "5900")
   skip_the_storms(tab)
   tab.click("On to 2028")
 

@@ -1,8 +1,10 @@
 import json
 import test_tabs { css, open_tab }
 import ../helpers/offices { overstretched_office, play_shrewdly }
+import ../helpers/pixels { color_at }
+import ../helpers/playing { open_office, resume, skip_the_storms, start_new_game }
+import ../helpers/reading { figure, split_figures, standing }
 import ../rules/point { Point }
-import ./steps { color_at, figure, open_office, resume, skip_the_storms }
 
 with test_tabs
 
@@ -13,10 +15,10 @@ test "bankruptcy ends the game, and a second try meets the same storms with othe
   expect storms == ["Category 1, 78 mph", "Category 5, 158 mph", "Category 4, 133 mph"]
   tab.click("Close the books")
   expect tab.is_visible("Blown away") and tab.is_visible("Your office went bankrupt in 2027.")
-  expect tab.texts(css(".split-figures dd")) == ["$36,120", "$0", "$1,989", "$38,109"]
+  expect split_figures(tab) == ["$36,120", "$0", "$1,989", "$38,109"]
 
   tab.click("Face the same storms again")
-  expect tab.texts(css(".standing dd")) == ["2027", "$200,000", "0", "B"]
+  expect standing(tab) == "2027 $200,000 0 B"
   tab.click("Marigold")
   tab.click("Open your office here")
   skip_the_storms(tab)
@@ -54,9 +56,7 @@ test "a new game in the middle of a storm starts clean, in another tab too" {
   other = open_tab("/")
   other.click("Belle Rive")
   tab.click("Let the storms come")
-  tab.click("New game")
-  tab.type(css("dialog input"), "1")
-  tab.click("Start")
+  start_new_game(tab, 1)
   for either in [tab, other] {
     expect either.is_visible("Choose an island for your first office.")
     expect either.is_disabled("Let the storms come")

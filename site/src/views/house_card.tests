@@ -1,7 +1,7 @@
 import test_tabs { BrowserTab, css, open_tab, wait }
-import ./steps {
-  color_at, figure, house_pixel, map, name_price, open_office, press_at, saved_office,
-}
+import ../helpers/pixels { bars, color_at, house_pixel, map, press_at }
+import ../helpers/playing { name_price, open_office, price_field, price_slider }
+import ../helpers/reading { figure, saved_office }
 
 with test_tabs
 
@@ -13,7 +13,7 @@ test "a press on a house shows its needs, and why it chose its insurer" {
     == ["$90,000", "$5,920", "$4,500", "Any", "$4,638", "$69,930"]
   expect tab.texts(css(".offers b")) == ["$7,150", "$5,180", "$4,910"]
   expect tab.texts(css(".offers small")) == ["Over budget", "Their choice", "High deductible"]
-  expect not tab.is_visible("Your price")
+  expect not tab.is_visible(price_field)
 }
 
 test "a household comes and goes as the price changes" {
@@ -27,11 +27,11 @@ test "a household comes and goes as the price changes" {
   }
 
   tab.click("Ask top price, $5,179")
-  expect tab.value("Your price") == "5179" and figure(tab, "Roofs") == "1"
-  tab.type("Slide your price", "3000")
+  expect tab.value(price_field) == "5179" and figure(tab, "Roofs") == "1"
+  tab.type(price_slider, "3000")
   expect tab.texts(css(".yours b")) == ["$3,000"]
   tab.click("Withdraw")
-  expect tab.value("Your price") == "" and figure(tab, "Roofs") == "0"
+  expect tab.value(price_field) == "" and figure(tab, "Roofs") == "0"
 }
 
 test "a price that isn't whole dollars changes nothing" {
@@ -46,9 +46,9 @@ test "a price that isn't whole dollars changes nothing" {
 test "a price that's left in its field goes to its own house, and not to the next" {
   tab = open_office()
   tab.click("1 Nutmeg Lane")
-  tab.type("Your price", "900")
+  tab.type(price_field, "900")
   press_at(tab, map, house_pixel(tab, 49))
-  expect tab.value("Your price") == ""
+  expect tab.value(price_field) == ""
   tab.click("All of Conch Key")
   expect tab.texts(css(".lot.customer")) == ["1"]
 }
@@ -56,7 +56,7 @@ test "a price that's left in its field goes to its own house, and not to the nex
 test "a price that's left in its field is kept when a finger chooses the next house" {
   tab = open_office()
   tab.click("1 Nutmeg Lane")
-  tab.type("Your price", "900")
+  tab.type(price_field, "900")
   neighbor = house_pixel(tab, 49)
   tab.finger_down(css(map), neighbor.x, neighbor.y)
   tab.finger_up()
@@ -72,14 +72,14 @@ test "a typed price is kept whichever press takes its card away, by mouse or by 
   tab.click("Cover Nutmeg Lane")
   var lost = List<Text>()
   for index, target in [
-    css(map), css("#bad-years"), "Close", "All of Conch Key", "Marigold", "Map the worst",
+    css(map), css(bars), "Close", "All of Conch Key", "Marigold", "Map the worst",
     "Ledger", "Let the storms come",
   ] {
     for step in ["Map", "Conch Key", "1 Nutmeg Lane"] { tab.click(step) }
-    tab.type("Your price", "{900 + index}")
+    tab.type(price_field, "{900 + index}")
     wait(1s)  // Otherwise a tap could count as the second of a pair.
     if is_finger { tab.tap(target) } else { tab.click(target) }
-    expect not tab.is_visible("Your price")
+    expect not tab.is_visible(price_field)
     if saved_office(tab).prices.get(48) != Dollars(900 + index) { lost.push(target) }
   }
 

@@ -1,9 +1,9 @@
 import random
 import test_tabs { BrowserTab, css, open_tab }
 import ../helpers/offices { overstretched_office }
-import ../rules/office { Order }
+import ../helpers/playing { open_office, price_slider, resume, skip_the_storms }
+import ../helpers/reading { figure, saved_office }
 import ../rules/world { World }
-import ./steps { figure, open_office, resume, saved_office, skip_the_storms }
 
 with test_tabs
 
@@ -36,7 +36,7 @@ test "covering a street or a table's rows leaves alone a skipped house that was 
   )
   tab = open_office()
   tab.click("2 Nutmeg Lane")
-  tab.type("Slide your price", "1000")
+  tab.type(price_slider, "1000")
   for step in steps.split_text("; ") { tab.click(step) }
   tab.click("2 Nutmeg Lane")
   expect tab.texts(css(".yours.taken b")) == ["$1,000"]

@@ -1,8 +1,9 @@
 // Whatever a mouse can do or find out, the keys can too.
 import test_tabs { BrowserTab, css, open_tab, role, wait }
 import ../helpers/offices { overstretched_office }
+import ../helpers/pixels { map }
+import ../helpers/playing { resume }
 import ../rules/world { World }
-import ./steps { map, resume }
 
 with test_tabs
 

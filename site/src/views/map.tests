@@ -1,9 +1,10 @@
 import test_tabs { BoundingBox, becomes_true, css, open_tab, wait }
 import ../helpers/offices { record_season, sell_shrewdly }
+import ../helpers/pixels { color_at, house_pixel, map, pixel_of, press_at }
+import ../helpers/playing { open_office, price_slider, resume }
 import ../rules/office { Office }
 import ../rules/settlement { Split }
 import ../rules/world { World }
-import ./steps { color_at, house_pixel, map, open_office, pixel_of, press_at, resume }
 
 with test_tabs
 
@@ -94,7 +95,7 @@ test "a bargain is marked in green, and a refusal in red" {
   // Shutters bring its average claims down to $2,245, which is under half of its top price.
   tab.click("Fit shutters, $3,800")
   expect color_at(tab, map, mark) == "#d6ff7a"
-  tab.type("Slide your price", "6000")
+  tab.type(price_slider, "6000")
   expect color_at(tab, map, mark) == "#f2555f"
 }
 

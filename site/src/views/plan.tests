@@ -1,10 +1,11 @@
 import test_tabs { css }
 import ../helpers/offices { record_season }
+import ../helpers/pixels { bar_color }
+import ../helpers/playing { limit_slider, open_office, resume, skip_the_storms, threshold_slider }
+import ../helpers/reading { figure, saved_office }
 import ../rules/office { Office, Order }
 import ../rules/settlement { Split }
 import ../rules/world { World }
-import ./bad_years { bar_color }
-import ./steps { figure, open_office, resume, saved_office, skip_the_storms }
 
 with test_tabs
 
@@ -31,7 +32,7 @@ test "a backer that takes over above the office's funds leaves a gap" {
   tab = open_office()
   tab.click("Cover Nutmeg Lane")
   tab.click("Backup cover")
-  tab.type("Where the backer takes over", "11")
+  tab.type(threshold_slider, "11")
   expect tab.texts(css(".threshold")) == ["$300,000"]
   expect [200, 260, 315].map(amount => bar_color(tab, 0, amount))
     == ["#f7b733", "#f2555f", "#58c4e6"]
@@ -45,7 +46,7 @@ test "cover above the worst sample year costs the least fee, and no cover costs 
   for (stop, threshold, fee) in [
     ("10", "$250,000", "−$1,732"), ("11", "$300,000", "−$1,000"), ("23", "$3,000,000", "−$1,000"),
   ] {
-    tab.type("Where the backer takes over", stop)
+    tab.type(threshold_slider, stop)
     expect tab.texts(css(".threshold")) == [threshold] and figure(tab, "Backer's fee") == fee
   }
 
@@ -103,7 +104,7 @@ test "the warning suggests a later takeover only if cash and premiums reach the 
   expect tab.has_text(css("[role=alert].danger"), "You can't afford the backer's fee of $8,698.")
   expect tab.has_text(css("[role=alert].danger"), "take over later") == (premium == 500)
   expect tab.has_text(css("[role=alert].danger"), "Lower its limit") == (premium == 500)
-  tab.type("The most that the backer pays", "1")
+  tab.type(limit_slider, "1")
   expect tab.has_text(css("[role=alert].danger"), "take over later") == (premium == 500)
   expect not tab.has_text(css("[role=alert].danger"), "Lower its limit")
 }

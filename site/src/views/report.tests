@@ -1,9 +1,11 @@
 import test_tabs { becomes_true, css, open_tab, wait }
 import ../helpers/offices { overstretched_office }
+import ../helpers/pixels { color_at, house_pixel, map }
+import ../helpers/playing { open_office, resume, skip_the_storms }
+import ../helpers/reading { figure, split_figures, standing }
 import ../rules/office { Office, Order }
 import ../rules/outcome { close_season }
 import ../rules/world { Seed, World }
-import ./steps { color_at, figure, house_pixel, map, open_office, resume, skip_the_storms }
 
 with test_tabs
 
@@ -26,7 +28,7 @@ test "storms arrive one by one, and the cash falls only as their claims come in"
   expect tab.texts(css(".storms b")) == ["Abel", "$0", "Basil", "$0", "Conrad", "$13,725"]
   expect tab.texts(css(".result dd")) == ["+$19,356", "$0", "−$13,725", "+$5,631"]
   tab.click("On to 2028")
-  expect tab.texts(css(".standing dd")) == ["2028", "$205,631", "5", "B"]
+  expect standing(tab) == "2028 $205,631 5 B"
 }
 
 // This office sells nothing until `season`, and then asks $100 of one house.
@@ -72,7 +74,7 @@ test "a reload is no escape from a storm, and nothing can be changed once it's i
   tab = resume(overstretched_office())
   tab.click("Let the storms come")
   tab.reload()
-  expect tab.texts(css(".split-figures dd")) == ["$36,120", "$0", "$1,989", "$38,109"]
+  expect split_figures(tab) == ["$36,120", "$0", "$1,989", "$38,109"]
   tab.click("Conch Key")
   expect tab.is_disabled("Drop Nutmeg Lane")
   tab.click("1 Nutmeg Lane")
@@ -82,7 +84,7 @@ test "a reload is no escape from a storm, and nothing can be changed once it's i
 test "the backer pays what's above the threshold" {
   tab = resume(overstretched_office([:set_backup(10_000)]))
   skip_the_storms(tab)
-  expect tab.texts(css(".split-figures dd")) == ["$10,000", "$28,109", "$0", "$38,109"]
+  expect split_figures(tab) == ["$10,000", "$28,109", "$0", "$38,109"]
   expect tab.is_visible("Without your backer, that would have been the end.")
 }
 

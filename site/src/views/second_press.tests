@@ -1,10 +1,10 @@
 // Pressing again where "On to" the next year was changes nothing.
 import test_tabs { BrowserTab, css, wait }
 import ../helpers/offices { overstretched_office, play_shrewdly }
+import ../helpers/pixels { is_in_window, press_at, windows }
+import ../helpers/playing { back_whole_island, resume, skip_the_storms }
+import ../helpers/reading { figure, saved_office }
 import ../rules/point { Point }
-import ./steps {
-  back_whole_island, figure, is_in_window, press_at, resume, saved_office, skip_the_storms, windows,
-}
 
 with test_tabs
 

@@ -2,68 +2,44 @@
 import json
 import random
 import test_tabs { BrowserTab, css, wait }
-import ./steps { back_whole_island, figure, open_office, saved_office }
+import ../helpers/pixels { drag, slider_range, slider_value }
+import ../helpers/playing {
+  back_whole_island, limit_slider, open_office, price_slider, threshold_slider,
+}
+import ../helpers/reading { cover, figure, saved_office }
 
 with test_tabs
 
-const threshold = "Where the backer takes over"
-const limit = "The most that the backer pays"
-const price = "Slide your price"
-
-fn number(text: Str?) -> F64 { text?.to_float() else panic("a slider has numbers") }
-
-// Takes a slider by its thumb, which is 16 pixels wide, and lets go at the last of `stops`.
-fn drag(tab: BrowserTab, slider: Str, stops: [F64], is_finger: Bool = false) {
-  box = tab.bounding_box(slider)
-  (low, high) = (number(tab.attribute(slider, "min")), number(tab.attribute(slider, "max")))
-  for index, stop in [number(tab.value(slider))] + stops {
-    (x, y) = (8.0 + (box.width - 16.0) * (stop - low) / (high - low), box.height / 2.0)
-    if not is_finger {
-      tab.point_at(slider, x, y)
-      if index == 0 { tab.pointer_down() }
-    } else if index == 0 {
-      tab.finger_down(slider, x, y)
-    } else {
-      tab.finger_move(slider, x, y)
-    }
-  }
-
-  if is_finger { tab.finger_up() } else { tab.pointer_up() }
-}
-
-// The threshold, the limit and the fee.
-fn cover(tab: BrowserTab) -> Text {
-  "{tab.texts(css(".threshold, .limit")).join(" ")} {figure(tab, "Backer's fee")}"
-}
+fn cover_and_fee(tab: BrowserTab) -> Text { "{cover(tab)} {figure(tab, "Backer's fee")}" }
 
 test "each drag of the threshold is a step, and so is a run of its keys" {
   set_time_limit(120s)
   is_finger = each(false, true)
   tab = back_whole_island(2, "Conch Key")
-  drag(tab, threshold, [7.0, 9.0], is_finger: is_finger)
-  drag(tab, threshold, [12.0, 14.0], is_finger: is_finger)
+  drag(tab, threshold_slider, [7.0, 9.0], is_finger: is_finger)
+  drag(tab, threshold_slider, [12.0, 14.0], is_finger: is_finger)
   expect tab.texts(css(".threshold")) == ["$500,000"]
   tab.click("Undo")
-  expect cover(tab) == "$200,000 $250,000 −$17,068"
+  expect cover_and_fee(tab) == "$200,000 $250,000 −$17,068"
   tab.click("Undo")
-  expect cover(tab) == "$100,000 $250,000 −$24,719"
+  expect cover_and_fee(tab) == "$100,000 $250,000 −$24,719"
 
-  for _ in 0..3 { tab.press_in(threshold, "right") }
-  expect cover(tab) == "$175,000 $250,000 −$18,648"
+  for _ in 0..3 { tab.press_in(threshold_slider, "right") }
+  expect cover_and_fee(tab) == "$175,000 $250,000 −$18,648"
   tab.press("control+z")
-  expect cover(tab) == "$100,000 $250,000 −$24,719" and tab.value(threshold) == "5"
+  expect cover_and_fee(tab) == "$100,000 $250,000 −$24,719" and tab.value(threshold_slider) == "5"
 }
 
 test "a drag back is a step of its own, and one that ends where it began is none" {
   set_time_limit(120s)
   tab = back_whole_island(2, "Conch Key")
-  drag(tab, limit, [4.0])
-  drag(tab, limit, [5.0])
-  drag(tab, limit, [2.0, 5.0])
+  drag(tab, limit_slider, [4.0])
+  drag(tab, limit_slider, [5.0])
+  drag(tab, limit_slider, [2.0, 5.0])
   tab.click("Undo")
-  expect cover(tab) == "$100,000 $200,000 −$21,430"
+  expect cover_and_fee(tab) == "$100,000 $200,000 −$21,430"
   tab.click("Undo")
-  expect cover(tab) == "$100,000 $250,000 −$24,719"
+  expect cover_and_fee(tab) == "$100,000 $250,000 −$24,719"
   tab.click("Undo")
   expect not tab.is_checked("Backup cover")
 }
@@ -72,7 +48,7 @@ test "a price's keys begin a new slide once its card has been closed" {
   tab = open_office()
   for _ in 0..2 {
     tab.click("1 Nutmeg Lane")
-    for _ in 0..2 { tab.press_in(price, "right") }
+    for _ in 0..2 { tab.press_in(price_slider, "right") }
     tab.press("escape")
     tab.click("Conch Key")
   }
@@ -98,13 +74,13 @@ type Move =
 fn settings(tab: BrowserTab) -> List<Text> { tab.texts(css(".threshold, .limit, .yours b")) }
 
 fn make(tab: BrowserTab, move: Move, slider: Str, share: F64) {
-  (low, high) = (number(tab.attribute(slider, "min")), number(tab.attribute(slider, "max")))
+  (low, high) = slider_range(tab, slider)
   stop = low + share * (high - low)
   match move {
     :drag | :swipe => drag(tab, slider, [low, high, stop], is_finger: move == :swipe)
     :click => tab.click(slider)
     :tap => tab.tap(slider)
-    :there_and_back => drag(tab, slider, [low, high, number(tab.value(slider))])
+    :there_and_back => drag(tab, slider, [low, high, slider_value(tab, slider)])
     :key => tab.press_in(slider, if share < 0.5 { "left" } else { "right" })
     :keys_and_back => for key in ["left", "right"] { tab.press_in(slider, key) }
     :leave => tab.focus("Close")
@@ -117,7 +93,7 @@ fn make(tab: BrowserTab, move: Move, slider: Str, share: F64) {
 // with a save from before there were limits, whose first slide also fills in its limit.
 test "whatever is done to a slider, each undo takes back one gesture that changed the game" {
   set_time_limit(180s)
-  (slider, seed) = each((threshold, 1), (limit, 2), (price, 3))
+  (slider, seed) = each((threshold_slider, 1), (limit_slider, 2), (price_slider, 3))
   var rng = random.new(seed)
   tab = back_whole_island(2, "Conch Key")
   old_save = json.encode(saved_office(tab)).replace(`"backup_limit":250000,`, "")
@@ -130,7 +106,7 @@ test "whatever is done to a slider, each undo takes back one gesture that change
   var steps = List<List<Text>>(), before = settings(tab), keyed: Str? = none
   for index, move in [Move.there_and_back] + moves + [Move.leave] {
     target = if index > 0 and rng.below(5) == 0 {
-      [threshold, limit, price][rng.below(3)]
+      [threshold_slider, limit_slider, price_slider][rng.below(3)]
     } else {
       slider
     }

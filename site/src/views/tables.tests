@@ -1,8 +1,9 @@
 import json
 import test_tabs { css, open_tab }
 import ../helpers/offices { overstretched_office, play_shrewdly, sell_shrewdly }
+import ../helpers/playing { open_office, resume, skip_the_storms }
+import ../helpers/reading { figure, split_figures }
 import ../rules/world { World }
-import ./steps { figure, open_office, resume, skip_the_storms }
 
 with test_tabs
 
@@ -83,7 +84,7 @@ test "each later season reports its own storms, and the ledger gets the division
     tab.store(:unsent, "office", json.encode(office))
     skip_the_storms(tab)
     expect tab.texts(css(".storms b:first-child")).join(" ") == names
-    expect tab.texts(css(".split-figures dd"))[..3].join(" ") == division
+    expect split_figures(tab)[..3].join(" ") == division
     cash = figure(tab, "Cash")
 
     tab.click("On to {2028 + season}")

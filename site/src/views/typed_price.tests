@@ -2,24 +2,16 @@
 import json
 import random
 import test_tabs { BrowserTab, css, open_tab }
-import ../rules/world { World }
-import ./steps {
-  figure, house_pixel, map, name_price, open_office, press_at, saved_office, skip_the_storms,
+import ../helpers/pixels { house_pixel, map, press_at }
+import ../helpers/playing {
+  Typed, asking_900, name_price, price_field, price_slider, skip_the_storms,
 }
+import ../helpers/reading { figure, mistyped_message, saved_office }
+import ../rules/world { World }
 
 with test_tabs
 
-const field = "Your price"
-const message = "Give a whole number of dollars, such as $4,000."
 const start = "Let the storms come"
-
-fn asking_900() -> BrowserTab {
-  tab = open_office()
-  tab.set_frame_rate(4)
-  tab.click("1 Nutmeg Lane")
-  name_price(tab, "900")
-  tab
-}
 
 // Returns the season's premiums and claims, and the cash at its end.
 fn play_season(tab: BrowserTab) -> List<Text> {
@@ -31,7 +23,7 @@ fn play_season(tab: BrowserTab) -> List<Text> {
 
 test "a price that's typed as the page writes it counts, even without Enter" {
   tab = asking_900()
-  tab.type(field, "$4,000")
+  tab.type(price_field, "$4,000")
   expect play_season(tab) == ["+$4,000", "$13,725", "$190,275"]
 }
 
@@ -39,43 +31,45 @@ test "a price may begin with one dollar sign, and anything else brings the messa
   tab = asking_900()
   for text in ["12.50", "-5", "$", "$$5", "5$", "40,00"] {
     name_price(tab, text)
-    expect tab.texts(css(".yours b")) == ["$900"] and tab.is_visible(message)
+    expect tab.texts(css(".yours b")) == ["$900"] and tab.is_visible(mistyped_message)
   }
 
   for text in ["$5179", "$5,179", "5,179"] {
     name_price(tab, text)
     expect tab.texts(css(".yours :is(small, b)")) == ["Their choice", "$5,179"]
-    expect not tab.is_visible(message)
+    expect not tab.is_visible(mistyped_message)
     name_price(tab, "$5,180")
     expect tab.texts(css(".yours :is(small, b)")) == ["No cheaper", "$5,180"]
   }
 
   name_price(tab, "")
-  expect tab.count(css(".yours")) == 0 and not tab.is_visible(message)
+  expect tab.count(css(".yours")) == 0 and not tab.is_visible(mistyped_message)
 }
 
 test "a mistyped price holds up the season until it's replaced" {
   tab = asking_900()
-  tab.type(field, "12.50")
+  tab.type(price_field, "12.50")
   for _ in 0..2 {
     tab.click(start)
-    expect tab.is_visible(start) and tab.is_visible(message) and tab.value(field) == "12.50"
+    expect tab.is_visible(start)
+      and tab.is_visible(mistyped_message)
+      and tab.value(price_field) == "12.50"
   }
 
   tab.click("Ask top price, $5,179")
-  expect not tab.is_visible(message)
+  expect not tab.is_visible(mistyped_message)
   expect play_season(tab) == ["+$5,179", "$13,725", "$191,454"]
 }
 
 test "closing the card drops a mistyped price, and the old one stands" {
   tab = asking_900()
-  tab.type(field, "lots")
+  tab.type(price_field, "lots")
   tab.click("Close")
   expect play_season(tab) == ["+$900", "$13,725", "$187,175"]
 }
 
 fn expect_season_at(tab: BrowserTab, price: Int?) {
-  expect not tab.is_visible(message)
+  expect not tab.is_visible(mistyped_message)
   tab.click(start)
   office = saved_office(tab)
   expect not office.is_selling and office.prices.get(48).map(it => Int(it)) == price
@@ -83,16 +77,10 @@ fn expect_season_at(tab: BrowserTab, price: Int?) {
 
 fn expect_no_season(tab: BrowserTab) {
   tab.click(start)
-  expect saved_office(tab).is_selling and tab.is_visible(message)
+  expect saved_office(tab).is_selling and tab.is_visible(mistyped_message)
 }
 
-table Typed | shown: Str | price: Int? | is_valid: Bool {
-  cents     | "12.50"    | none        | false
-  word      | "lots"     | none        | false
-  blank     | ""         | none        | true
-  plain     | "900"      | 900         | true
-  top       | "$5,179"   | 5179        | true
-}
+const drawn_texts: List<Typed> = [:cents, :word, :blank, :plain, :top]
 
 type Step =
   | write(Typed)
@@ -111,7 +99,7 @@ fn drawn_steps(seed: u8) -> List<Step> {
     :ask_top, :slide, :reopen_card, :visit_ledger, :press_same_house, :switch_backup,
   ]
   rng.shuffle(edit kinds)
-  kinds.flat_map(kind => [Step.write(Typed.all[rng.below(Typed.all.size)]), kind])
+  kinds.flat_map(kind => [Step.write(drawn_texts[rng.below(drawn_texts.size)]), kind])
 }
 
 test "a season starts at the price that the field shows, or not at all" {
@@ -120,15 +108,16 @@ test "a season starts at the price that the field shows, or not at all" {
   tab = asking_900()
   var price: Int? = 900, mistake: Str? = none
   var steps = drawn_steps(u8(seed))
-  if Typed.all.get(seed) is some(last) { steps.push(:write(last)) }
+  if drawn_texts.get(seed) is some(last) { steps.push(:write(last)) }
   for step in steps {
     match step {
       :write(typed) => {
-        tab.press_in(field, "enter")  // This settles the last text, and leaves the new one open.
-        tab.type(field, typed.shown)
+        // This settles the last text, and leaves the new one open.
+        tab.press_in(price_field, "enter")
+        tab.type(price_field, typed.shown)
       }
       :ask_top => tab.click("Ask top price, $5,179")
-      :slide => for stop in ["2000", "3000"] { tab.type("Slide your price", stop) }
+      :slide => for stop in ["2000", "3000"] { tab.type(price_slider, stop) }
       :reopen_card => for target in ["All of Conch Key", "1 Nutmeg Lane"] { tab.click(target) }
       :visit_ledger => for target in ["Ledger", "Map"] { tab.click(target) }
       :press_same_house => press_at(tab, map, house_pixel(tab, 48))
@@ -143,10 +132,10 @@ test "a season starts at the price that the field shows, or not at all" {
       :press_same_house | :switch_backup => (price, mistake)
     }
 
-    expect tab.is_visible(message) == (mistake is not none)
+    expect tab.is_visible(mistyped_message) == (mistake is not none)
     if mistake is some(text) {
       expect_no_season(tab)
-      expect tab.value(field) == text
+      expect tab.value(price_field) == text
     }
   }
 
@@ -159,7 +148,7 @@ test "neither mouse, finger nor keys start the season, and each brings the field
   (width, height) = each((1280, 800), (1000, 541), (390, 800), (320, 568), (932, 430), (568, 320))
   tab = asking_900()
   tab.resize(width, height)
-  tab.type(field, "12.50")
+  tab.type(price_field, "12.50")
   for way in ["finger", "mouse", "enter", "space"] {
     match way {
       "finger" => tab.tap(start)
@@ -167,8 +156,8 @@ test "neither mouse, finger nor keys start the season, and each brings the field
       else => tab.press_in(start, way)
     }
 
-    expect saved_office(tab).is_selling and tab.is_visible(message)
-    for target in [field, css(".pricing p", text: message)] {
+    expect saved_office(tab).is_selling and tab.is_visible(mistyped_message)
+    for target in [price_field, css(".pricing p", text: mistyped_message)] {
       box = tab.bounding_box(target)
       expect 0.0 <= box.y and box.y + box.height <= F64(height)
       expect not box.overlaps(tab.bounding_box(css(".desk > footer")))
@@ -188,27 +177,27 @@ test "each other way of setting the house's price replaces the text, even at the
   )
   tab = asking_900()
   tab.click("Ask top price, $5,179")
-  tab.type(field, "lots")
+  tab.type(price_field, "lots")
   tab.click(target)
-  expect tab.value(field) == shown
+  expect tab.value(price_field) == shown
   expect_season_at(tab, price)
 }
 
 test "another tab replaces the text by pricing that house, and no other" {
   first = asking_900()
-  first.type(field, "lots")
+  first.type(price_field, "lots")
   second = open_tab("/")
   second.click("Conch Key")
   second.click("Cover Skiff Street")
-  expect first.value(field) == "lots" and first.is_visible(message)
+  expect first.value(price_field) == "lots" and first.is_visible(mistyped_message)
   second.click("Cover Nutmeg Lane")
-  expect first.value(field) == "5179"
+  expect first.value(price_field) == "5179"
   expect_season_at(first, 5179)
 }
 
 test "Escape and a reload drop the text too" {
   tab = asking_900()
-  tab.type(field, "lots")
+  tab.type(price_field, "lots")
   expect_no_season(tab)
   if each(true, false) { tab.press("escape") } else { tab.reload() }
   expect_season_at(tab, 900)
@@ -220,7 +209,7 @@ test "a price that's typed in a tab that has slept isn't lost as the tab catches
   var later = saved_office(tab)
   later.follow(:set_price(49, 500), World(2))
   tab.store(:unsent, "office", json.encode(later), is_heard: false)
-  tab.type(field, "$4,000")
+  tab.type(price_field, "$4,000")
   expect_season_at(tab, 4000)
   expect saved_office(tab).prices.get(49) == 500
 }

@@ -3,19 +3,15 @@ import json
 import random
 import test_tabs { BrowserTab, css, open_tab, wait }
 import ../helpers/offices { play_shrewdly }
-import ../rules/office { Office }
-import ../rules/world { Seed }
-import ./steps {
-  back_whole_island, color_at, figure, house_pixel, map, open_office, resume, saved_office,
-  skip_the_storms,
+import ../helpers/pixels { bars, color_at, house_pixel, map }
+import ../helpers/playing {
+  back_whole_island, limit_slider, open_office, resume, skip_the_storms, start_new_game,
+  threshold_slider,
 }
+import ../helpers/reading { figure, saved_office, split_figures, standing }
+import ../rules/office { Office }
 
 with test_tabs
-
-fn standing(tab: BrowserTab) -> Text { tab.texts(css(".standing dd")).join(" ") }
-
-// What the office paid, the backer paid and nobody paid, and all the claims.
-fn split(tab: BrowserTab) -> Text { tab.texts(css(".split-figures dd")).join(" ") }
 
 // The last cell of each of the ledger's rows, which is the cash after that season.
 fn ledger_cash(tab: BrowserTab) -> List<Text> {
@@ -38,7 +34,7 @@ test "undo reopens a season, which is in the ledger once when it's closed again"
   closed = saved_office(tab)
   tab.click("Undo")
   expect tab.is_visible("The storms of 2027") and tab.is_visible("11 claims")
-  expect split(tab) == "$172,465 $250,000 $0 $422,465"
+  expect split_figures(tab) == ["$172,465", "$250,000", "$0", "$422,465"]
   expect figure(tab, "Cash") == "$65,507" and ledger_cash(tab) == []
 
   tab.click("On to 2028")
@@ -63,7 +59,7 @@ test "a new season's decisions are taken back before the last one's report" {
 
 test "undo brings back the grade, and the briefing tells of the limit's cut again" {
   tab = back_whole_island(2, "Conch Key")
-  tab.type("Where the backer takes over", "14")
+  tab.type(threshold_slider, "14")
   expect tab.texts(css(".threshold")) == ["$500,000"]
   skip_the_storms(tab)
   tab.click("On to 2028")
@@ -114,8 +110,8 @@ test "in a small window, a report comes back from its top, with the map in view"
   (width, height) = each((1100, 560), (390, 800))
   tab = frigate_cay_in_2028()
   tab.resize(width, height)
-  tab.focus("The most that the backer pays")
-  expect tab.bounding_box(css("#bad-years")).y < tab.bounding_box(css(".desk")).y
+  tab.focus(limit_slider)
+  expect tab.bounding_box(css(bars)).y < tab.bounding_box(css(".desk")).y
     or tab.bounding_box(css(map)).y < 0.0
   tab.press("control+z")
   expect tab.bounding_box(css(".storms")).y > tab.bounding_box(css(".desk")).y
@@ -133,17 +129,11 @@ test "with nothing to take back, undo's key leaves the storms and the card alone
   expect tab.is_visible("Skip to the end") and tab.is_visible("1 Nutmeg Lane")
 }
 
-fn start_new_game(tab: BrowserTab, chain: Seed) {
-  tab.click("New game")
-  tab.type(css("dialog input"), "{chain}")
-  tab.click("Start")
-}
-
 test "undo brings back a finished game, and then its last report" {
   set_time_limit(120s)
   button = each("Sail for new islands", "Face the same storms again")
   tab = back_whole_island(3, "Frigate Cay")
-  tab.type("The most that the backer pays", "1")
+  tab.type(limit_slider, "1")
   skip_the_storms(tab)
   tab.click("Close the books")
   tab.click(button)

@@ -1,29 +1,22 @@
 // Undo's key in the price field.
 import random
 import test_tabs { BrowserTab, css }
-import ./steps { name_price, open_office, saved_office }
+import ../helpers/playing {
+  Typed, asking_900, name_price, open_office, price_field, start_new_game,
+}
+import ../helpers/reading { mistyped_message, saved_office }
 
 with test_tabs
 
-const field = "Your price"
-const message = "Give a whole number of dollars, such as $4,000."
-
-fn asking_900() -> BrowserTab {
-  tab = open_office()
-  tab.click("1 Nutmeg Lane")
-  name_price(tab, "900")
-  tab
-}
-
 fn field_and_offer(tab: BrowserTab) -> List<Text> {
-  [tab.value(field)] + tab.texts(css(".yours b"))
+  [tab.value(price_field)] + tab.texts(css(".yours b"))
 }
 
 test "the key takes back a price that was entered, and the button the one before" {
   tab = asking_900()
   name_price(tab, "4000")
   tab.press("control+z")
-  expect tab.is_focused(field) and field_and_offer(tab) == ["900", "$900"]
+  expect tab.is_focused(price_field) and field_and_offer(tab) == ["900", "$900"]
   tab.click("Undo")
   expect field_and_offer(tab) == [""]
 }
@@ -31,23 +24,17 @@ test "the key takes back a price that was entered, and the button the one before
 test "the key only drops text that hasn't been entered, or is mistyped" {
   tab = asking_900()
   for text in ["4000", "40x"] {
-    tab.type(field, text)
-    expect tab.is_visible(message) == (text == "40x")
+    tab.type(price_field, text)
+    expect tab.is_visible(mistyped_message) == (text == "40x")
     tab.press("control+z")
-    expect field_and_offer(tab) == ["900", "$900"] and not tab.is_visible(message)
+    expect field_and_offer(tab) == ["900", "$900"] and not tab.is_visible(mistyped_message)
   }
 
   tab.press("control+z")
   expect field_and_offer(tab) == [""]
 }
 
-table Typed | shown: Str | price: Int? | is_valid: Bool {
-  plain     | "900"      | 900         | true
-  spelled   | "$900"     | 900         | true
-  high      | "4,000"    | 4000        | true
-  blank     | ""         | none        | true
-  mistake   | "40x"      | none        | false
-}
+const drawn_texts: List<Typed> = [:plain, :spelled, :high, :blank, :slip]
 
 fn digits(price: Int?) -> Text { price.map(it => "{it}") else "" }
 
@@ -65,8 +52,8 @@ test "whatever was typed, the key drops it or takes back one step, and the field
       is_backed = not is_backed
     }
 
-    typed = Typed.all[rng.below(Typed.all.size)]
-    tab.type(field, typed.shown)
+    typed = drawn_texts[rng.below(drawn_texts.size)]
+    tab.type(price_field, typed.shown)
     if rng.below(3) > 0 {
       tab.press("enter")
       if typed.is_valid {
@@ -87,21 +74,17 @@ test "whatever was typed, the key drops it or takes back one step, and the field
     tab.press("control+z")
     expect saved_office(tab).prices.get(48).map(it => Int(it)) == price
     expect tab.is_checked("Backup cover") == is_backed
-    expect tab.value(field) == entered and not tab.is_visible(message)
+    expect tab.value(price_field) == entered and not tab.is_visible(mistyped_message)
   }
 }
 
 test "the key goes on from the field, back past the branch that the field needs" {
   tab = open_office()
-  tab.click("New game")
-  tab.type(css("dialog input"), "2")
-  for target in ["Start", "Conch Key", "Open your office here", "1 Nutmeg Lane"] {
-    tab.click(target)
-  }
-
+  start_new_game(tab, 2)
+  for target in ["Conch Key", "Open your office here", "1 Nutmeg Lane"] { tab.click(target) }
   name_price(tab, "900")
   for _ in 0..2 { tab.press("control+z") }
-  expect saved_office(tab).branches == [] and not tab.is_visible(field)
+  expect saved_office(tab).branches == [] and not tab.is_visible(price_field)
   tab.press("control+z")
   expect saved_office(tab).branches == [3]
 }
