@@ -2,34 +2,10 @@ import json
 import test_tabs { TabStorageArea, css, open_tab, role }
 import ./helpers/offices { overstretched_office, play_shrewdly }
 import ./helpers/pixels { map }
-import ./helpers/playing { open_office, price_slider, resume, skip_the_storms, start_new_game }
+import ./helpers/playing { open_office, resume, skip_the_storms, start_new_game }
 import ./helpers/reading { figure, standing }
 
 with test_tabs
-
-test "undo takes back one decision at a time, and a whole slide as one" {
-  tab = open_office()
-  tab.click("1 Nutmeg Lane")
-  tab.click("Fit shutters, $3,800")
-  for price in ["1000", "2000", "3000"] { tab.type(price_slider, price) }
-  tab.click("Undo")
-  expect figure(tab, "Roofs") == "0" and figure(tab, "Cash") == "$196,200"
-  tab.press("control+z")
-  expect figure(tab, "Cash") == "$200,000"
-  tab.click("Undo")
-  expect tab.is_disabled("Undo") and tab.is_disabled("Let the storms come")
-}
-
-test "undo never goes back past a storm" {
-  tab = open_office()
-  tab.click("Cover Nutmeg Lane")
-  skip_the_storms(tab)
-  tab.press("control+z")
-  tab.click("On to 2028")
-  for _ in 0..2 { tab.press("control+z") }
-  expect tab.is_disabled("Undo") and figure(tab, "Cash") == "$205,631"
-  expect tab.is_visible("The storms of 2027")
-}
 
 test "a tab that missed the start of a season can't turn the game back" {
   var office = overstretched_office()
@@ -50,16 +26,6 @@ test "a tab that missed a whole season catches up, whichever step it tries" {
   tab.click(step)
   expect tab.stored(:unsent, "office") == later
   expect figure(tab, "Season 3 of 15") == "2029" and tab.is_disabled("Undo")
-}
-
-test "one tab's undo can't take back the storms that another let come" {
-  first = open_office()
-  first.click("Cover Nutmeg Lane")
-  second = open_tab("/")
-  skip_the_storms(second)
-  second.click("On to 2028")
-  first.press("control+z")
-  expect first.is_disabled("Undo") and figure(first, "Cash") == "$205,631"
 }
 
 test "if the browser can't save, the player is told, and the storms still count" {

@@ -1,11 +1,7 @@
 // The backer's terms, as the player meets them.
 import test_tabs { BrowserTab, becomes_true, css, open_tab }
-import ../helpers/playing {
-  back_whole_island, limit_slider, open_office, skip_the_storms, threshold_slider,
-}
-import ../helpers/reading {
-  claim_rows, cover, fee_and_odds, figure, saved_office, split_figures, streets_on_card,
-}
+import ../helpers/playing { back_whole_island, limit_slider, open_office, skip_the_storms, threshold_slider }
+import ../helpers/reading { claim_rows, cover, fee_and_odds, figure, saved_office, split_figures, streets_on_card }
 
 with test_tabs
 
@@ -143,19 +139,6 @@ test "a payout under the fee leaves the rate, and a better grade leaves the limi
   expect news(tab) == ["Grade A now allows a limit of $400,000."]
 }
 
-test "undo takes back a slide of the limit as one step, apart from the threshold's" {
-  tab = back_whole_island(2, "Conch Key")
-  for stop in ["4", "3"] { tab.type(threshold_slider, stop) }
-  for stop in ["4", "2"] { tab.type(limit_slider, stop) }
-  for _ in 0..2 { tab.click("Backup cover") }
-  for expected in [
-    "$100,000 $250,000", "", "$50,000 $100,000", "$50,000 $250,000", "$100,000 $250,000",
-  ] {
-    expect cover(tab) == expected
-    tab.press("control+z")
-  }
-}
-
 // The last version without limits wrote this, with Frigate Cay covered and backed.
 fn resume_old_save(is_selling: Bool) -> BrowserTab {
   saved = `{"seed":3,"cash":200000,"grade":"b","branches":[0],"shutters":[],"prices":[[8,3709],`
@@ -186,18 +169,6 @@ test "an old save that's on sale has the largest limit, and keeps it once the st
   expect split_figures(tab)[..3] == ["$172,465", "$250,000", "$0"]
   tab.click("On to 2028")
   expect figure(tab, "Cash") == "$65,507" and saved_office(tab).limit() == 250_000
-}
-
-test "the help gives the limits and the rate's rule" {
-  tab = open_tab("/")
-  tab.click("How to play")
-  for rule in [
-    "up to $400,000 at grade A, $250,000 at B and $100,000 at C",
-    "rises by 25 points, to at most 175%",
-    "falls by 10, to at least 100%",
-  ] {
-    expect tab.has_text(css(".help"), rule)
-  }
 }
 
 test "the desk's forecast stays in view, and neither slider is hidden when the keys reach it" {

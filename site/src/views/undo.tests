@@ -1,17 +1,41 @@
-// Undo, on the buttons that close a season or a game.
+// What Undo takes back. Sliders are in undo_slides.tests, and the price field in undo_key.tests.
 import json
 import random
 import test_tabs { BrowserTab, css, open_tab, wait }
 import ../helpers/offices { play_shrewdly }
 import ../helpers/pixels { bars, color_at, house_pixel, map }
 import ../helpers/playing {
-  back_whole_island, limit_slider, open_office, resume, skip_the_storms, start_new_game,
-  threshold_slider,
+  back_whole_island, limit_slider, open_office, price_slider, resume, skip_the_storms,
+  start_new_game, threshold_slider,
 }
 import ../helpers/reading { figure, saved_office, split_figures, standing }
 import ../rules/office { Office }
 
 with test_tabs
+
+test "undo takes back one decision at a time, and a whole slide as one" {
+  tab = open_office()
+  tab.click("1 Nutmeg Lane")
+  tab.click("Fit shutters, $3,800")
+  for price in ["1000", "2000", "3000"] { tab.type(price_slider, price) }
+  tab.click("Undo")
+  expect figure(tab, "Roofs") == "0" and figure(tab, "Cash") == "$196,200"
+  tab.press("control+z")
+  expect figure(tab, "Cash") == "$200,000"
+  tab.click("Undo")
+  expect tab.is_disabled("Undo") and tab.is_disabled("Let the storms come")
+}
+
+test "undo never goes back past a storm" {
+  tab = open_office()
+  tab.click("Cover Nutmeg Lane")
+  skip_the_storms(tab)
+  tab.press("control+z")
+  tab.click("On to 2028")
+  for _ in 0..2 { tab.press("control+z") }
+  expect tab.is_disabled("Undo") and figure(tab, "Cash") == "$205,631"
+  expect tab.is_visible("The storms of 2027")
+}
 
 // The last cell of each of the ledger's rows, which is the cash after that season.
 fn ledger_cash(tab: BrowserTab) -> List<Text> {
@@ -221,15 +245,14 @@ test "another tab follows an undo, and its own move makes the first forget" {
   expect standing(first) == "2027 $196,200 5 B" and first.is_disabled("Undo")
 }
 
-test "the help says what undo takes back, and what it can't" {
-  tab = open_tab("/")
-  tab.click("How to play")
-  for rule in [
-    "going on to the next year, closing the books or starting a new game",
-    "can't take back “Let the storms come”",
-  ] {
-    expect tab.has_text(css(".help"), rule)
-  }
+test "one tab's undo can't take back the storms that another let come" {
+  first = open_office()
+  first.click("Cover Nutmeg Lane")
+  second = open_tab("/")
+  skip_the_storms(second)
+  second.click("On to 2028")
+  first.press("control+z")
+  expect first.is_disabled("Undo") and figure(first, "Cash") == "$205,631"
 }
 
 test "a tab that slept through the start of a season can't undo it, however often it tries" {

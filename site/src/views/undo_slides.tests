@@ -44,6 +44,19 @@ test "a drag back is a step of its own, and one that ends where it began is none
   expect not tab.is_checked("Backup cover")
 }
 
+test "undo takes back a slide of the limit as one step, apart from the threshold's" {
+  tab = back_whole_island(2, "Conch Key")
+  for stop in ["4", "3"] { tab.type(threshold_slider, stop) }
+  for stop in ["4", "2"] { tab.type(limit_slider, stop) }
+  for _ in 0..2 { tab.click("Backup cover") }
+  for expected in [
+    "$100,000 $250,000", "", "$50,000 $100,000", "$50,000 $250,000", "$100,000 $250,000",
+  ] {
+    expect cover(tab) == expected
+    tab.press("control+z")
+  }
+}
+
 test "a price's keys begin a new slide once its card has been closed" {
   tab = open_office()
   for _ in 0..2 {
