@@ -3,7 +3,9 @@ import json
 import test_tabs { BrowserTab, css, open_tab, wait }
 import ./helpers/offices { overstretched_office }
 import ./helpers/pixels { bars, house_pixel, is_in_window, map, press_at, windows }
-import ./helpers/playing { cover_whole_island, open_office, resume }
+import ./helpers/playing {
+  back_whole_island, cover_whole_island, limit_slider, open_office, resume, threshold_slider,
+}
 import ./helpers/reading { figure }
 
 with test_tabs
@@ -188,4 +190,23 @@ test "wherever the page has been scrolled to, a choice scrolls it only if it's o
   }
 
   expect outcomes.size == 2
+}
+
+test "the desk's forecast stays in view, and neither slider is hidden when the keys reach it" {
+  tab = back_whole_island(2, "Conch Key")
+  footer = css(".desk > footer")
+  expect not tab.bounding_box(css(".forecast")).overlaps(tab.bounding_box(footer))
+  for (width, height) in [(1000, 541), (1280, 620), (390, 800), (320, 568), (568, 320)] {
+    tab.resize(width, height)
+    tab.focus("Map the worst")
+    for _ in 0..2 { tab.press("tab") }
+    for slider in [threshold_slider, limit_slider] {
+      tab.press("tab")
+      box = tab.bounding_box(slider)
+      expect tab.is_focused(slider) and box.y >= 0.0
+      expect box.y + box.height <= tab.bounding_box(footer).y
+    }
+
+    expect not tab.overflows_horizontally(css("html"))
+  }
 }

@@ -33,6 +33,10 @@ pub fn fee_and_odds(tab: BrowserTab) -> Text {
   "{figure(tab, "Backer's fee")}, {odds.replace(" of 500 sample years.", "")}"
 }
 
+pub fn backer_rate(tab: BrowserTab) -> Text { figure(tab, "Backer's rate") }
+
+pub fn news_of_backer(tab: BrowserTab) -> List<Text> { tab.texts(css(".backer-news")) }
+
 // What the office paid, the backer paid and nobody paid, and all the claims.
 pub fn split_figures(tab: BrowserTab) -> List<Text> { tab.texts(css(".split-figures dd")) }
 

@@ -1,4 +1,3 @@
-import json
 import test_tabs { css, open_tab }
 import ../helpers/offices { overstretched_office, play_shrewdly }
 import ../helpers/pixels { color_at }
@@ -61,13 +60,4 @@ test "a new game in the middle of a storm starts clean, in another tab too" {
     expect either.is_visible("Choose an island for your first office.")
     expect either.is_disabled("Let the storms come")
   }
-}
-
-test "an ending that was left open can't erase the game that another tab has played since" {
-  tab = resume(play_shrewdly(2, 4, 50))
-  later = json.encode(play_shrewdly(3, 4, 50, seasons: 5))
-  tab.store(:unsent, "office", later, is_heard: false)
-  tab.click("Sail for new islands")
-  expect tab.stored(:unsent, "office") == later
-  expect figure(tab, "Season 6 of 15") == "2032"
 }

@@ -1,8 +1,10 @@
 import test_tabs { css }
 import ../helpers/offices { record_season }
 import ../helpers/pixels { bar_color }
-import ../helpers/playing { limit_slider, open_office, resume, skip_the_storms, threshold_slider }
-import ../helpers/reading { figure, saved_office }
+import ../helpers/playing {
+  back_whole_island, limit_slider, open_office, resume, skip_the_storms, threshold_slider,
+}
+import ../helpers/reading { cover, fee_and_odds, figure, saved_office }
 import ../rules/office { Office, Order }
 import ../rules/settlement { Split }
 import ../rules/world { World }
@@ -37,6 +39,23 @@ test "a backer that takes over above the office's funds leaves a gap" {
   expect [200, 260, 315].map(amount => bar_color(tab, 0, amount))
     == ["#f7b733", "#f2555f", "#58c4e6"]
   expect tab.is_visible("You'd go bankrupt in 9 of 500 sample years.")
+}
+
+test "a lower limit costs less and leaves more bankrupt years, and the grade caps it" {
+  tab = back_whole_island(2, "Conch Key")
+  expect cover(tab) == "$100,000 $250,000" and figure(tab, "Premiums") == "+$49,773"
+  expect fee_and_odds(tab) == "−$24,719, 9"
+  expect figure(tab, "Most that grade B allows") == "$250,000"
+  for (key, limit, expected) in [
+    ("home", "$50,000", "−$7,278, 24"),
+    ("left", "$50,000", "−$7,278, 24"),
+    ("right", "$100,000", "−$12,834, 18"),
+    ("end", "$250,000", "−$24,719, 9"),
+    ("right", "$250,000", "−$24,719, 9"),
+  ] {
+    tab.press_in(limit_slider, key)
+    expect cover(tab) == "$100,000 {limit}" and fee_and_odds(tab) == expected
+  }
 }
 
 test "cover above the worst sample year costs the least fee, and no cover costs nothing" {

@@ -8,7 +8,9 @@ import ../helpers/playing {
   back_whole_island, limit_slider, open_office, price_slider, resume, skip_the_storms,
   start_new_game, threshold_slider,
 }
-import ../helpers/reading { figure, saved_office, split_figures, standing }
+import ../helpers/reading {
+  backer_rate, figure, news_of_backer, saved_office, split_figures, standing,
+}
 import ../rules/office { Office }
 
 with test_tabs
@@ -63,7 +65,7 @@ test "undo reopens a season, which is in the ledger once when it's closed again"
 
   tab.click("On to 2028")
   expect figure(tab, "Cash") == "$65,507" and ledger_cash(tab) == ["$65,507"]
-  expect figure(tab, "Backer's rate") == "125%" and figure(tab, "Backer's fee") == "−$34,802"
+  expect backer_rate(tab) == "125%" and figure(tab, "Backer's fee") == "−$34,802"
   expect saved_office(tab) == closed
 }
 
@@ -94,7 +96,7 @@ test "undo brings back the grade, and the briefing tells of the limit's cut agai
 
   tab.click("On to 2028")
   expect figure(tab, "Cash") == "$205,443" and figure(tab, "Grade") == "C"
-  expect tab.texts(css(".backer-news")) == ["At grade C, your limit was cut to $100,000."]
+  expect news_of_backer(tab) == ["At grade C, your limit was cut to $100,000."]
 }
 
 test "undo reopens the last season of a retired office" {
