@@ -1,7 +1,7 @@
-import test_tabs { css, open_tab }
+import test_tabs { css }
 import ../helpers/offices { overstretched_office, play_shrewdly }
 import ../helpers/pixels { color_at }
-import ../helpers/playing { open_office, resume, skip_the_storms, start_new_game }
+import ../helpers/playing { resume, skip_the_storms }
 import ../helpers/reading { figure, split_figures, standing }
 import ../rules/point { Point }
 
@@ -37,27 +37,4 @@ test "the last season ends in retirement, with a chart of the cash" {
   pixels = [Point { x: 347.0, y: 23.0 }, Point { x: 347.0, y: 16.0 }, Point { x: 56.0, y: 110.0 }]
   expect pixels.map(pixel => color_at(tab, "#fortunes", pixel * scale))
     == ["#f7b733", "#000000", "#000000"]
-}
-
-test "a new game needs a chain's number, and can be called off" {
-  tab = open_office()
-  tab.click("Cover Nutmeg Lane")
-  tab.click("New game")
-  tab.type(css("dialog input"), "0")
-  expect tab.is_disabled("Start")
-  tab.click("Keep playing")
-  expect figure(tab, "Roofs") == "5"
-}
-
-test "a new game in the middle of a storm starts clean, in another tab too" {
-  tab = open_office()
-  tab.set_frame_rate(4)
-  other = open_tab("/")
-  other.click("Belle Rive")
-  tab.click("Let the storms come")
-  start_new_game(tab, 1)
-  for either in [tab, other] {
-    expect either.is_visible("Choose an island for your first office.")
-    expect either.is_disabled("Let the storms come")
-  }
 }

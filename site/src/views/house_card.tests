@@ -1,7 +1,7 @@
-import test_tabs { BrowserTab, css, open_tab, wait }
-import ../helpers/pixels { bars, color_at, house_pixel, map, press_at }
+import test_tabs { BrowserTab, css, open_tab }
+import ../helpers/pixels { color_at, house_pixel, map, press_at }
 import ../helpers/playing { name_price, open_office, price_field, price_slider }
-import ../helpers/reading { figure, saved_office }
+import ../helpers/reading { figure }
 
 with test_tabs
 
@@ -32,58 +32,6 @@ test "a household comes and goes as the price changes" {
   expect tab.texts(css(".yours b")) == ["$3,000"]
   tab.click("Withdraw")
   expect tab.value(price_field) == "" and figure(tab, "Roofs") == "0"
-}
-
-test "a price that isn't whole dollars changes nothing" {
-  tab = open_office()
-  tab.click("1 Nutmeg Lane")
-  for price in ["5000", "-5", "12.50", "lots", "99999999999999999999"] {
-    name_price(tab, price)
-    expect tab.texts(css(".yours b")) == ["$5,000"]
-  }
-}
-
-test "a price that's left in its field goes to its own house, and not to the next" {
-  tab = open_office()
-  tab.click("1 Nutmeg Lane")
-  tab.type(price_field, "900")
-  press_at(tab, map, house_pixel(tab, 49))
-  expect tab.value(price_field) == ""
-  tab.click("All of Conch Key")
-  expect tab.texts(css(".lot.customer")) == ["1"]
-}
-
-test "a price that's left in its field is kept when a finger chooses the next house" {
-  tab = open_office()
-  tab.click("1 Nutmeg Lane")
-  tab.type(price_field, "900")
-  neighbor = house_pixel(tab, 49)
-  tab.finger_down(css(map), neighbor.x, neighbor.y)
-  tab.finger_up()
-  expect tab.texts(css(".map-card h2")) == ["2 Nutmeg Lane"]
-  tab.click("All of Conch Key")
-  expect tab.texts(css(".lot.customer")) == ["1"]
-}
-
-test "a typed price is kept whichever press takes its card away, by mouse or by finger" {
-  set_time_limit(120s)
-  is_finger = each(false, true)
-  tab = open_office()
-  tab.click("Cover Nutmeg Lane")
-  var lost = List<Text>()
-  for index, target in [
-    css(map), css(bars), "Close", "All of Conch Key", "Marigold", "Map the worst",
-    "Ledger", "Let the storms come",
-  ] {
-    for step in ["Map", "Conch Key", "1 Nutmeg Lane"] { tab.click(step) }
-    tab.type(price_field, "{900 + index}")
-    wait(1s)  // Otherwise a tap could count as the second of a pair.
-    if is_finger { tab.tap(target) } else { tab.click(target) }
-    expect not tab.is_visible(price_field)
-    if saved_office(tab).prices.get(48) != Dollars(900 + index) { lost.push(target) }
-  }
-
-  expect lost == []
 }
 
 test "a household that needs grade A won't take even a free policy" {

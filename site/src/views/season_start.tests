@@ -1,12 +1,29 @@
-// Pressing again where "On to" the next year was changes nothing.
+// When a season may start, and that none starts by one press too many.
 import test_tabs { BrowserTab, css, wait }
 import ../helpers/offices { overstretched_office, play_shrewdly }
 import ../helpers/pixels { is_in_window, press_at, windows }
-import ../helpers/playing { back_whole_island, resume, skip_the_storms }
+import ../helpers/playing { back_whole_island, open_office, resume, skip_the_storms }
 import ../helpers/reading { figure, saved_office }
+import ../rules/office { Order }
 import ../rules/point { Point }
 
 with test_tabs
+
+test "a season can't start with backup that the office can't afford" {
+  free_policies = List.filled_by(11, i => Order.set_price(43 + i, 0))
+  tab = resume(overstretched_office(free_policies + [:set_backup(0)]))
+  expect tab.has_text(css("[role=alert].danger"), "You can't afford the backer's fee")
+  expect tab.is_disabled("Let the storms come")
+  tab.click("Backup cover")
+  expect tab.is_enabled("Let the storms come")
+}
+
+test "a double click moves the game on by one step" {
+  tab = open_office()
+  skip_the_storms(tab)
+  tab.double_click("On to 2028")
+  expect figure(tab, "Season 2 of 15") == "2028" and tab.is_visible("Let the storms come")
+}
 
 // `spot` is in the window, whatever is drawn there.
 fn press_spot(tab: BrowserTab, spot: Point, is_finger: Bool = false) {
