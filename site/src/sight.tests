@@ -1,6 +1,6 @@
 // What the player needs to see is in view, in a small window too.
 import json
-import test_tabs { BrowserTab, css, open_tab, wait }
+import test_tabs { BrowserTab, becomes_true, css, open_tab, wait }
 import ./helpers/offices { overstretched_office }
 import ./helpers/pixels { bars, house_pixel, is_in_window, map, press_at, windows }
 import ./helpers/playing {
@@ -132,6 +132,20 @@ test "an island's sign brings its card's heading into view, and on a laptop scro
   tab.resize(window.0, window.1)
   tab.tap("Conch Key")
   expect shows_card(tab, "Conch Key", window) and (scrolled(tab) == 0.0) == (window.0 == 1280)
+}
+
+test "on a phone, an island that's tapped in mid-storm has its heading in view with the map" {
+  window = (390, 800)
+  tab = open_office()
+  tab.set_frame_rate(4)
+  tab.resize(window.0, window.1)
+  tab.click("Cover Nutmeg Lane")
+  tab.tap("Let the storms come")
+  wait(1s)
+  tab.tap("Belle Rive")
+  expect shows_whole_map(tab, window) and shows_card(tab, "Belle Rive", window)
+  expect tab.is_visible("Skip to the end") and not tab.is_visible("Conrad")
+  expect becomes_true(20s, () => tab.is_visible("Conrad"))
 }
 
 test "in any window, every way of choosing a place or a year shows it" {

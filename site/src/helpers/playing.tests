@@ -69,6 +69,14 @@ pub fn skip_the_storms(tab: BrowserTab) {
   tab.click("Skip to the end")
 }
 
+// Plays each season, with no change of offers, until this year is on sale.
+pub fn play_until(tab: BrowserTab, year: Int) {
+  while not tab.texts(css(".standing dd")).has("{year}") {
+    skip_the_storms(tab)
+    tab.click(css(".desk > footer button"))
+  }
+}
+
 pub fn start_new_game(tab: BrowserTab, chain: Seed) {
   tab.click("New game")
   tab.type(css("dialog input"), "{chain}")

@@ -38,6 +38,14 @@ test "a press on a bar tells of its year, and marks its claims on the map" {
   }
 }
 
+test "Map the worst zooms the map out, and A milder year leaves it zoomed" {
+  tab = open_office()
+  for target in ["Cover Nutmeg Lane", "Zoom in", "Map the worst"] { tab.click(target) }
+  expect tab.texts(css(".map-card h2")) == ["2021 again"] and tab.is_disabled("Zoom out")
+  for target in ["Zoom in", "A milder year"] { tab.click(target) }
+  expect tab.texts(css(".map-card h2")) == ["Sample year 261"] and tab.is_enabled("Zoom out")
+}
+
 test "a bar goes back to the office's color where the backer runs out" {
   tab = open_office()
   tab.click("Cover Nutmeg Lane")

@@ -1,6 +1,7 @@
 import test_tabs { css }
 import ../helpers/playing {
-  back_whole_island, limit_slider, open_office, price_slider, skip_the_storms, threshold_slider,
+  back_whole_island, limit_slider, open_office, play_until, price_slider, skip_the_storms,
+  threshold_slider,
 }
 import ../helpers/reading {
   backer_rate, cover, fee_and_odds, figure, news_of_backer, streets_on_card,
@@ -27,6 +28,15 @@ test "the briefing tells of new prices and refusals, and one press reprices ever
   tab.click("Reprice every offer")
   expect figure(tab, "Roofs") == "5" and figure(tab, "Premiums") == "+$20,514"
   expect not tab.is_visible("Reprice every offer")
+}
+
+test "the briefing tells when rivals hold their prices, and when they cut them" {
+  set_time_limit(120s)
+  tab = open_office()
+  play_until(tab, 2031)
+  expect tab.texts(css(".briefing li"))[0] == "Rivals are holding their prices."
+  play_until(tab, 2032)
+  expect tab.texts(css(".briefing li"))[0] == "Rivals have cut their prices by 3%."
 }
 
 test "a lower grade cuts the limit" {

@@ -1,7 +1,7 @@
 import test_tabs { css }
 import ../helpers/offices { overstretched_office, play_shrewdly }
 import ../helpers/pixels { color_at }
-import ../helpers/playing { resume, skip_the_storms }
+import ../helpers/playing { open_office, play_until, resume, skip_the_storms }
 import ../helpers/reading { figure, split_figures, standing }
 import ../rules/point { Point }
 
@@ -37,4 +37,15 @@ test "the last season ends in retirement, with a chart of the cash" {
   pixels = [Point { x: 347.0, y: 23.0 }, Point { x: 347.0, y: 16.0 }, Point { x: 56.0, y: 110.0 }]
   expect pixels.map(pixel => color_at(tab, "#fortunes", pixel * scale))
     == ["#f7b733", "#000000", "#000000"]
+}
+
+test "an office that retires with less than it began with is still standing" {
+  set_time_limit(120s)
+  tab = open_office()
+  play_until(tab, 2041)
+  tab.click("Backup cover")
+  skip_the_storms(tab)
+  tab.click("Close the books")
+  expect tab.texts(css(".ending h2")) == ["Still standing"]
+  expect tab.is_visible("You saw every claim paid for 15 seasons, and retire with $199,000.")
 }

@@ -41,6 +41,23 @@ test "a household that needs grade A won't take even a free policy" {
   expect tab.texts(css(".yours small")) == ["Grade too low"] and figure(tab, "Roofs") == "0"
 }
 
+test "a house with no branch near it leads to its island's card" {
+  tab = open_tab("/")
+  for target in ["Conch Key", "1 Nutmeg Lane"] { tab.click(target) }
+  expect tab.texts(css(".map-card > :last-child")) == ["To sell here, open on Conch Key"]
+  tab.click("To sell here, open on Conch Key")
+  expect tab.texts(css(".map-card h2")) == ["Conch Key"] and tab.is_enabled("Open your office here")
+}
+
+test "a household that needs a better grade has no top price, on its card or in Households" {
+  tab = open_office()
+  tab.click("2 Skiff Street")
+  expect tab.is_visible("Your grade is too low for them, at any price.")
+  tab.click("Households")
+  cells = tab.texts(css("tbody tr:has([aria-label='Select 2 Skiff Street']) > *"))
+  expect cells[1] == "2 Skiff Street" and cells[7..] == ["Grade too low", "–"]
+}
+
 test "shutters are paid for once, lower the claims, and show on the map" {
   tab = open_office()
   tab.click("1 Nutmeg Lane")

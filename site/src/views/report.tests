@@ -1,6 +1,9 @@
 import test_tabs { becomes_true, css }
 import ../helpers/offices { overstretched_office }
-import ../helpers/playing { back_whole_island, limit_slider, resume, skip_the_storms }
+import ../helpers/playing {
+  back_whole_island, cover_whole_island, limit_slider, name_price, open_office, resume,
+  skip_the_storms,
+}
 import ../helpers/reading { claim_rows, figure, split_figures }
 
 with test_tabs
@@ -65,4 +68,39 @@ test "an office with too low a limit goes bankrupt, and its backer still pays" {
   expect split_figures(tab)[..3] == ["$258,156", "$50,000", "$114,309"]
   tab.click("Close the books")
   expect tab.is_visible("Your office went bankrupt in 2027.")
+}
+
+test "an office that breaks even has lost nothing, and one that's a dollar short had a hard season" {
+  (price, premiums, cash, told) = each(
+    ("2577", "+$13,725", "$200,000", "Every claim was paid, and you lost nothing."),
+    ("2576", "+$13,724", "$199,999", "A hard season, but every claim was paid."),
+  )
+  tab = open_office()
+  for target in ["Cover Nutmeg Lane", "1 Nutmeg Lane"] { tab.click(target) }
+  name_price(tab, "0")
+  for target in ["All of Conch Key", "3 Nutmeg Lane"] { tab.click(target) }
+  name_price(tab, price)
+  skip_the_storms(tab)
+  expect figure(tab, "Premiums") == premiums and figure(tab, "All claims") == "$13,725"
+  expect figure(tab, "Cash") == cash and tab.texts(css(".verdict")) == [told]
+}
+
+test "the report tells of a season with no claims" {
+  tab = open_office()
+  skip_the_storms(tab)
+  expect tab.texts(css(".verdict")) == ["Not one claim. It won't always be so."]
+}
+
+test "the report tells of a bankruptcy" {
+  tab = cover_whole_island(3, "Frigate Cay")
+  skip_the_storms(tab)
+  expect tab.texts(css(".verdict"))
+    == ["The safe is empty, and people are still waiting. You're bankrupt."]
+}
+
+test "going on to the next year comes back to the map, with no card" {
+  tab = open_office()
+  skip_the_storms(tab)
+  for target in ["Belle Rive", "Ledger", "On to 2028"] { tab.click(target) }
+  expect tab.texts(css(".map-card h2")) == ["Open for business"]
 }

@@ -2,9 +2,9 @@
 import random
 import test_tabs { BrowserTab, css }
 import ../helpers/playing {
-  Typed, asking_900, name_price, open_office, price_field, start_new_game,
+  Typed, asking_900, name_price, open_office, play_until, price_field, start_new_game,
 }
-import ../helpers/reading { mistyped_message, saved_office }
+import ../helpers/reading { figure, mistyped_message, saved_office }
 
 with test_tabs
 
@@ -32,6 +32,20 @@ test "the key only drops text that hasn't been entered, or is mistyped" {
 
   tab.press("control+z")
   expect field_and_offer(tab) == [""]
+}
+
+test "in a new season, the key drops what was typed, and then brings back the last report" {
+  tab = open_office()
+  tab.click("Cover Nutmeg Lane")
+  play_until(tab, 2028)
+  for target in ["Conch Key", "1 Nutmeg Lane"] { tab.click(target) }
+  tab.type(price_field, "900")
+  tab.press("control+z")
+  expect tab.value(price_field) == "5179" and figure(tab, "Season 2 of 15") == "2028"
+  expect tab.is_enabled("Let the storms come")
+  tab.press("control+z")
+  expect tab.is_visible("The storms of 2027") and tab.count(css(".map-card")) == 0
+  expect tab.is_disabled("Undo")
 }
 
 const drawn_texts: List<Typed> = [:plain, :spelled, :high, :blank, :slip]

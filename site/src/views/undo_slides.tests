@@ -4,7 +4,7 @@ import random
 import test_tabs { BrowserTab, css, wait }
 import ../helpers/pixels { drag, slider_range, slider_value }
 import ../helpers/playing {
-  back_whole_island, limit_slider, open_office, price_slider, threshold_slider,
+  back_whole_island, limit_slider, open_office, price_field, price_slider, threshold_slider,
 }
 import ../helpers/reading { cover, figure, saved_office }
 
@@ -42,6 +42,16 @@ test "a drag back is a step of its own, and one that ends where it began is none
   expect cover_and_fee(tab) == "$100,000 $250,000 −$24,719"
   tab.click("Undo")
   expect not tab.is_checked("Backup cover")
+}
+
+test "with no offer, a drag back to the slider's left end offers a free policy, which is a step" {
+  tab = open_office()
+  tab.click("1 Nutmeg Lane")
+  drag(tab, price_slider, [3000.0, 0.0])
+  expect tab.texts(css(".yours :is(small, b)")) == ["Their choice", "$0"]
+  expect figure(tab, "Roofs") == "1" and tab.value(price_field) == "0"
+  tab.click("Undo")
+  expect tab.count(css(".yours")) == 0 and tab.value(price_field) == ""
 }
 
 test "undo takes back a slide of the limit as one step, apart from the threshold's" {
