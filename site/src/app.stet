@@ -9,10 +9,10 @@ import ./rules/undo_steps { UndoSteps }
 import ./selection
 import ./views/ending { Ending }
 import ./views/help { Help }
-import ./views/house_card
 import ./views/households { Households }
 import ./views/ledger { Ledger }
 import ./views/plan { Plan }
+import ./views/price_field
 import ./views/report { Report }
 import ./views/stage { Stage }
 import ./views/top_bar { TopBar }
@@ -25,7 +25,7 @@ claim never uses Office.record except [close_season]
 claim before Storage.set(_, _, _) { game.is_out_of_date returned false }
 
 // Nor can one start a season without first finding that no mistyped price is on show.
-claim before Office.stop_selling(_) { house_card.is_price_mistyped returned false }
+claim before Office.stop_selling(_) { price_field.is_price_mistyped returned false }
 
 // Nor without first having Undo forget its steps.
 claim before Office.stop_selling(_) { UndoSteps.forget called }

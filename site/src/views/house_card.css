@@ -1,9 +1,6 @@
 .pricing { display: grid; grid-template-columns: 7rem 1fr; align-items: center; gap: 6px 10px }
 .pricing :global(input) { width: 100%; min-width: 0 }
 
-/* The message comes and goes as a price is typed, so its line is always there. */
-.problem { grid-column: 1 / -1; min-height: 1.2em; margin-block: -3px; font-size: 0.85rem; line-height: 1.2 }
-
 /* There's always room for a fourth offer, so making one moves nothing under the pointer. */
 .offers { display: grid; grid-template-rows: repeat(4, 24px); margin: 0 -7px; padding: 0; list-style: none }
 .offers li {

@@ -1,16 +1,13 @@
 // A house's card, where the player names a price and sees which offer the household takes.
-import browser
 import icons { Icon }
-import page
-import widgets/shortcuts
 import ../game
 import ../rules/door { Door }
 import ../rules/market { Grade, Offer }
 import ../rules/money { Dollars, dollars }
-import ../rules/price_text { read_price }
+import ../rules/price_draft { PriceDraft }
 import ../selection
 import ./parts { Card, Figure, GameSlider }
-import ./undo { take_back, undo_keys }
+import ./price_field { PriceField, PriceProblem }
 
 table wanted_grades(lowest: Grade) -> Str {
   :a => "A only"
@@ -75,77 +72,20 @@ view OfferLine(door: Door, offer: Offer) {
   </li>
 }
 
-// This asks the field itself, so text that has gone with its card can't hold up a season.
-pub fn is_price_mistyped() -> Bool {
-  page.exists("input#price") and read_price(document.element("input#price").value) == :mistyped
-}
-
-pub fn go_to_price() {
-  Window.focus("price")
-
-  // If the text were selected, a second press of Space would replace it.
-  Window.place_caret("price", document.element("input#price").value)
-  Window.scroll_into_view("pricing")
-}
-
-fn field_text(price: Dollars?) -> Text { price.map(it => "{it}") else "" }
-
 view Pricing(door: Door) {
   live asking = door.asking_price()
-  var typed = field_text(door.asking_price())
-  var entered = field_text(door.asking_price())  // The office's price, as the field last showed it.
-  var listener = shortcuts.Listener()
-  live is_mistyped = read_price(@typed) == :mistyped
-
-  task follow_price {
-    restart on @asking
-
-    show_price()
-  }
-
-  // Text that already means the office's price stays as the player spelled it.
-  fn show_price() {
-    text = field_text(game.doors.get(door.house.id)?.asking_price())
-    if read_price(@typed) != read_price(text) { @typed = text }
-    @entered = @typed
-  }
-
-  // The page's shortcuts leave Undo's key to a text field, where it would only change the text.
-  fn undo_on(key: KeyEvent) {
-    command = shortcuts.Command { id: true, label: "Undo", keys: undo_keys }
-    if @listener.press(KeyEvent { ..key, in_text_field: false }, [command]) is none { return }
-    if @typed == @entered {
-      take_back()
-    } else {
-      @typed = field_text(@asking)
-      @entered = @typed
-    }
-  }
+  var draft = PriceDraft(door.asking_price())
 
   fn ask(price: Dollars?) {
     id = door.house.id
     game.give([if price is some(premium) { :set_price(id, premium) } else { :withdraw(id) }])
-    show_price()  // The task won't if the price hasn't changed.
+
+    // The field follows a new offer by itself, but this may be the one that was standing.
+    @draft.show(game.doors.get(id)?.asking_price())
   }
 
   <div id="pricing" class="pricing">
-    <input
-      id="price"
-      aria-label="Your price"
-      aria-invalid={@is_mistyped}
-      aria-describedby="price-problem"
-      placeholder="Your price"
-      inputmode="numeric"
-      value={edit @typed}
-      // Catching up later would drop the price, in the very press that may start the season.
-      on.focus={game.catch_up()}
-      on.keydown={undo_on(event)}
-      on.change={match read_price(@typed) {
-        :price(price) => ask(price)
-        :blank => ask(none)
-        :mistyped => return
-      }}
-    />
+    <PriceField door={door} draft={edit @draft} on.ask={ask(value)}/>
     <GameSlider
       aria-label="Slide your price"
       min="0"
@@ -153,9 +93,7 @@ view Pricing(door: Door) {
       value={@asking else 0}
       on.input={game.give([:set_price(door.house.id, value)], slider: :price(door.house.id))}
     />
-    <p id="price-problem" class="problem danger" aria-live="polite">
-      if @is_mistyped { "Give a whole number of dollars, such as $4,000." }
-    </p>
+    <PriceProblem draft={@draft}/>
     <button disabled={@asking is none} on.click={ask(none)}>"Withdraw"</button>
     if door.top_price() is some(top) {
       <button class.primary={top > door.average_claims and @asking != top} on.click={ask(top)}>

@@ -6,8 +6,8 @@ import ../rules/money { Dollars, dollars, signed_dollars }
 import ../rules/outlook { least_backup_fee }
 import ../rules/world { sample_year_count, season_count }
 import ./bad_years { BadYears }
-import ./house_card { go_to_price, is_price_mistyped }
 import ./parts { Figure, GameSlider }
+import ./price_field { go_to_price, is_price_mistyped }
 
 // The amounts that the slider stops at. They spread out, to suit an office of any size.
 const thresholds: List<Dollars> = [

@@ -1,8 +1,11 @@
 // Undo, for its button and its key.
+import widgets/shortcuts
 import ../game
 import ../selection
 
 pub const undo_keys = "mod+z"
+
+pub fn is_undo_key(key: KeyEvent) -> Bool { shortcuts.keys_of(key) == undo_keys }
 
 // A report, an ending or another chain comes back as after a reload: on the map, with no card.
 pub fn take_back() {
