@@ -4,7 +4,7 @@
 
 :root {
   --font-size: 14px;
-  --step-height: 42px;
+  --main-button-height: 42px;
   --font-heading: "Iowan Old Style", "Palatino Linotype", Palatino, Georgia, "Liberation Serif", serif;
 }
 
@@ -75,9 +75,9 @@ h2, h3 { font-family: var(--font-heading); letter-spacing: 0 }
 
 .desk .ending h2 { margin-top: 10px; color: var(--primary); font-size: 2rem; line-height: 1.05 }
 .chart-canvas { display: block; width: 100%; aspect-ratio: 360 / 176 }
-.step { min-height: var(--step-height); font-size: 1.1rem; font-weight: 700 }
+.main-button { min-height: var(--main-button-height); font-size: 1.1rem; font-weight: 700 }
 /* The look shrinks a pressed button, and the ends of one this wide would slip from under the press. */
-.step:active { scale: none }
+.main-button:active { scale: none }
 .split-bar { display: flex; height: 10px; overflow: hidden; border-radius: 5px; background: var(--accent) }
 
 .sheet-of-figures { display: grid; grid-template-columns: minmax(0, 1fr); grid-auto-rows: max-content; gap: 12px; height: 100%; overflow-y: auto; padding: 16px }

@@ -46,7 +46,7 @@ view Page() {
   fn run(command: Command) {
     match command {
       :undo => take_back()
-      :close_card => if selection.screen == :map { selection.choose(none) }
+      :close_card => if selection.screen == :map { selection.close_card() }
       :help => @shows_help = true
     }
   }

@@ -4,7 +4,6 @@ import ./game
 import ./rules/outcome { Claim, total_of }
 import ./rules/showing { Showing }
 import ./rules/storm { Storm }
-import ./selection
 
 // A storm lingers while it's this near an island.
 const near_land = 210.0
@@ -46,10 +45,7 @@ pub fn showing_of(storm: Size) -> Showing {
 
 fn entrance_of(storm: Size) -> Position { Position { storm, progress: showing_of(storm).start } }
 
-pub fn start_season() {
-  if not game.office.is_selling or not game.outlook.can_afford_backup() { return }
-  selection.choose(none)
-  game.stop_selling()
+pub fn start() {
   if Window.matches_media("(prefers-reduced-motion: reduce)") { return }
   @position = entrance_of(0)
 }

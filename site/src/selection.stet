@@ -31,10 +31,19 @@ pub live past_hurricanes: List<Storm> = match @chosen {
   else => []
 }
 
-pub fn choose(selection: Selection?) {
-  @latest = selection.map(it => (game.office.seed, it))
+// Goes to the map, from any screen, and opens this thing's card.
+pub fn choose(selection: Selection) {
+  @latest = (game.office.seed, selection)
   @screen = :map
-  if selection is some(:island(_) | :house(_)) { sight.show_card() }
+  if selection is :island(_) | :house(_) { sight.show_card() }
+}
+
+pub fn close_card() { @latest = none }
+
+// Goes to the map, from any screen, with no card open.
+pub fn return_to_map() {
+  close_card()
+  @screen = :map
 }
 
 pub fn show(wanted: Screen) { @screen = wanted }

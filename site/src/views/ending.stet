@@ -47,7 +47,7 @@ pub view Ending() {
   </section>
   <footer>
     <button on.click={new_game.begin(game.office.seed)}>"Face the same storms again"</button>
-    <button class="step primary" on.click={new_game.begin(new_game.random_seed())}>
+    <button class="main-button primary" on.click={new_game.begin(new_game.random_seed())}>
       "Sail for new islands"
     </button>
   </footer>

@@ -32,6 +32,10 @@ fn thing_under(event: PointerEvent) -> Selection? {
   :island(try game.world.islands.find_where(it => it.center.distance_to(place) < island_reach))
 }
 
+fn choose_under(event: PointerEvent) {
+  if thing_under(event) is some(thing) { selection.choose(thing) } else { selection.close_card() }
+}
+
 fn measure(canvas: HTMLCanvasElement) {
   ResizeObserver(_ => {
     @camera.width = max(F64(canvas.client_width), 1.0)
@@ -91,7 +95,7 @@ pub view IslandMap() {
         @hovered = thing_under(event)
       }
       on.pointerup={@was_tap = @pointers.lift(event)}
-      on.mouseup={if @was_tap { selection.choose(thing_under(event)) }}
+      on.mouseup={if @was_tap { choose_under(event) }}
       on.pointerleave={@hovered = none}
       on.pointercancel={@pointers.cancel(event)}
       on.wheel.prevent={@camera.follow(gestures.wheel(event, always_zooms: true))}

@@ -9,7 +9,7 @@ pub fn random_seed() -> Seed { 1 + Random.below(9999) }
 
 pub fn begin(seed: Seed) {
   playback.skip()
-  selection.choose(none)
+  selection.return_to_map()
   game.start_over(seed)
 }
 

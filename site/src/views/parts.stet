@@ -33,7 +33,7 @@ pub view Card(title: Str, subtitle: Str, children: view()) {
   <section id="card" class="map-card" aria-label={title}>
     <header id="card-header">
       <hgroup><h2>{title}</h2><p class="muted">{subtitle}</p></hgroup>
-      <button class="icon ghost small" aria-label="Close" on.click={selection.choose(none)}>
+      <button class="icon ghost small" aria-label="Close" on.click={selection.close_card()}>
         <Icon name={icons.x}/>
       </button>
     </header>

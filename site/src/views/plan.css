@@ -4,7 +4,7 @@
 /* The odds lie where the report's "On to" was, so one press too many does nothing. They reach 16px
    higher than it did, since a browser gives a finger's tap to a button that's any nearer. */
 footer.season-start {
-  grid-template-rows: auto minmax(calc(var(--step-height) + 16px), auto);
+  grid-template-rows: auto minmax(calc(var(--main-button-height) + 16px), auto);
   align-items: center;
   gap: 0;
   padding-top: 5px;

@@ -1,13 +1,12 @@
 // The desk while policies are on sale: the backup cover, and what the season should bring.
 import ../game
-import ../playback
 import ../rules/backer { largest_limit, limit_step }
 import ../rules/money { Dollars, dollars, signed_dollars }
 import ../rules/outlook { least_backup_fee }
 import ../rules/world { sample_year_count, season_count }
 import ./bad_years { BadYears }
 import ./parts { Figure, GameSlider }
-import ./price_field { go_to_price, is_price_mistyped }
+import ./season_start { StartButton }
 
 // The amounts that the slider stops at. They spread out, to suit an office of any size.
 const thresholds: List<Dollars> = [
@@ -17,31 +16,12 @@ const thresholds: List<Dollars> = [
 
 const first_threshold = 100_000
 
-fn let_storms_come() {
-  if is_price_mistyped() {
-    go_to_price()
-    return
-  }
-
-  playback.start_season()
-
-  // On a phone, the map may be out of sight. The cash is shown too, if there's room for both.
-  Window.scroll_into_view("top-bar")
-  Window.scroll_into_view("map-frame")
-}
-
 pub view Plan() {
   <BadYears/>
   <Backup/>
   <Forecast/>
   <footer class="season-start">
-    <button
-      class="step primary"
-      disabled={game.office.branches.is_empty() or not game.outlook.can_afford_backup()}
-      on.click={let_storms_come()}
-    >
-      "Let the storms come"
-    </button>
+    <StartButton/>
     <Odds/>
   </footer>
 }

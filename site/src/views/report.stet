@@ -48,10 +48,10 @@ pub view Report() {
     if playback.position is none {
       <p class="verdict" role="status">{verdict(@result)}</p>
       <button
-        class="step primary"
+        class="main-button primary"
         autofocus
         on.click={
-          selection.choose(none)
+          selection.return_to_map()
           game.close_books()
         }
       >
@@ -62,7 +62,7 @@ pub view Report() {
         }
       </button>
     } else {
-      <button class="step" autofocus on.click={playback.skip()}>"Skip to the end"</button>
+      <button class="main-button" autofocus on.click={playback.skip()}>"Skip to the end"</button>
     }
   </footer>
 }

@@ -73,8 +73,8 @@ test "in any window, no press where On to was changes the game, and the storms a
   skip_the_storms(tab)
   for (width, height) in windows {
     tab.resize(width, height)
-    button = tab.bounding_box(css(".desk .step"))
-    tab.click(css(".desk .step"))
+    button = tab.bounding_box(css(".desk .main-button"))
+    tab.click(css(".desk .main-button"))
     on_sale = saved_office(tab)
     expect tab.texts(css(".desk > footer p"))[0].ends_with(last_words)
     expect is_in_window(tab.bounding_box("Let the storms come"), width, height)

@@ -12,7 +12,7 @@ pub fn take_back() {
   seed = game.office.seed
   if not game.take_back() { return }
   if game.office.is_selling and game.office.seed == seed { return }
-  selection.choose(none)
+  selection.return_to_map()
   Window.scroll("desk", 0, 0)
   Window.scroll_into_view("top-bar")  // On a phone, the map may be out of sight.
 }
