@@ -15,7 +15,7 @@ pub live can_undo = @steps.can_undo()
 
 // In any other area, a browser that's killed can lose its last minute, and take back a storm.
 live saved =
-  storage.slot("office", Office(first_seed), area: :unsent, on.outside_change: forget_history())
+  storage.slot("office", Office(first_seed), area: :unsent, on.outside_change: @steps.forget())
 
 // Earlier versions of the page saved here. Their game stands until this one saves a move.
 live older_save = storage.slot("office", Office(first_seed))
@@ -75,12 +75,10 @@ pub fn take_back() -> Bool {
   true
 }
 
-fn forget_history() { @steps.forget() }
-
 // Undo can't go back past this, or the player could sell knowing the storms.
 pub fn stop_selling() {
   if is_out_of_date() { return }
-  forget_history()
+  @steps.forget()
   var stopped = copy @office
   stopped.stop_selling()
   @saved.set(stopped)

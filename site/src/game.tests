@@ -55,13 +55,13 @@ test "a tab that missed the start of a season can't turn the game back" {
   expect figure(tab, "All claims") == "$38,109"
 }
 
-test "a tab that missed a whole season catches up, whichever step it tries" {
-  step = each("Undo", "Let the storms come", "On to 2028")
+test "a tab that missed a whole season catches up, whichever button is pressed" {
+  button = each("Undo", "Let the storms come", "On to 2028")
   tab = open_office()
-  if step == "On to 2028" { skip_the_storms(tab) }
+  if button == "On to 2028" { skip_the_storms(tab) }
   later = json.encode(play_shrewdly(2, 2, 50, seasons: 2))
   tab.store(:unsent, "office", later, is_heard: false)
-  tab.click(step)
+  tab.click(button)
   expect tab.stored(:unsent, "office") == later
   expect figure(tab, "Season 3 of 15") == "2029" and tab.is_disabled("Undo")
 }

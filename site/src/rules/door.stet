@@ -167,7 +167,7 @@ pub fn Door.is_bargain(self) -> Bool { @top_margin() is some(margin) and margin 
 
 // Asking the top price wins the house, and so does any less, but a dollar more doesn't. The game
 // never calls this. It's a function because a claim can't give an order.
-pub fn top_price_is_the_limit(world: World, take office: Office, id: Size, price: Dollars) -> Bool {
+pub fn wins_up_to_top_price(world: World, take office: Office, id: Size, price: Dollars) -> Bool {
   claim result
 
   top_price = doors_of(world, office)[id].top_price()

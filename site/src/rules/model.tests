@@ -19,15 +19,15 @@ table Price   | dollars: Size {
   at_first    | 5000
 }
 
-type Step =
+type Decision =
   | ask(Neighbor, Price)
   | withdraw(Neighbor)
   | shutter(Neighbor)
   | back_above(thousands: u8?)
   | limit_to(LimitSteps)
 
-type Steps = List<Step> where it.size <= 4
-type Seasons = List<Steps> where it.size == 15
+type Decisions = List<Decision> where it.size <= 4
+type Seasons = List<Decisions> where it.size == 15
 
 data Roof { price: Int? = none, has_shutters: Bool = false }
 
@@ -100,9 +100,9 @@ fn Model.play(edit self, season: Int, building: Int) -> (Entry, List<(Int, Split
 test "a whole game agrees with a plain model, claim by claim" (seasons: Seasons) {
   world = stormy_world()
   var office = office_after([]), model = Model {}, building = 25_000
-  for season, steps in seasons {
-    for step in steps {
-      match step {
+  for season, decisions in seasons {
+    for decision in decisions {
+      match decision {
         :ask(id, price) => {
           office.follow(:set_price(id, price.dollars), world)
           model.roofs[id].price = Int(price.dollars)

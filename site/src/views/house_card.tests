@@ -88,6 +88,6 @@ test "each card says what its roof adds to a 1-in-100 year, with a branch or wit
   tab.click("Conch Key")
   tab.click("Cover Nutmeg Lane")
   expect added_by_three_roofs(tab) == ["$68,290", "$113,890", "$0"]
-  for step in ["Conch Key", "1 Nutmeg Lane", "Fit shutters, $3,800"] { tab.click(step) }
+  for target in ["Conch Key", "1 Nutmeg Lane", "Fit shutters, $3,800"] { tab.click(target) }
   expect figure(tab, "Adds to a 1-in-100 year") == "$37,780"
 }

@@ -30,14 +30,14 @@ test "covering a street skips the house that would lose money, and lasts through
 }
 
 test "covering a street or a table's rows leaves alone a skipped house that was priced by hand" {
-  steps = each(
+  presses = each(
     "All of Conch Key; Cover Nutmeg Lane",
     "Households; Select 2 Nutmeg Lane; Cover at top prices",
   )
   tab = open_office()
   tab.click("2 Nutmeg Lane")
   tab.type(price_slider, "1000")
-  for step in steps.split_text("; ") { tab.click(step) }
+  for target in presses.split_text("; ") { tab.click(target) }
   tab.click("2 Nutmeg Lane")
   expect tab.texts(css(".yours.taken b")) == ["$1,000"]
 }

@@ -59,7 +59,7 @@ test "every house on the map has a button on its island's card, with a branch th
 test "Tab stops at everything that has a tip, on every card and screen" {
   tab = resume(overstretched_office())
   var missed = Set<Text>()
-  for step in [
+  for target in [
     "Map",
     "Belle Rive",
     "Conch Key",
@@ -72,7 +72,7 @@ test "Tab stops at everything that has a tip, on every card and screen" {
     "Skip to the end",
     "Close the books",
   ] {
-    tab.click(step)
+    tab.click(target)
     for text in tab.texts(css(`[data-tip]:not(button, [tabindex="0"])`)) { missed.add(text) }
   }
 

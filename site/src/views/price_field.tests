@@ -88,7 +88,7 @@ test "a typed price is kept whichever press takes its card away, by mouse or by 
     css(map), css(bars), "Close", "All of Conch Key", "Marigold", "Map the worst",
     "Ledger", "Let the storms come",
   ] {
-    for step in ["Map", "Conch Key", "1 Nutmeg Lane"] { tab.click(step) }
+    for press in ["Map", "Conch Key", "1 Nutmeg Lane"] { tab.click(press) }
     tab.type(price_field, "{900 + index}")
     wait(1s)  // Otherwise a tap could count as the second of a pair.
     if is_finger { tab.tap(target) } else { tab.click(target) }
@@ -135,7 +135,7 @@ fn expect_no_season(tab: BrowserTab) {
 
 const drawn_texts: List<Typed> = [:cents, :word, :blank, :plain, :top]
 
-type Step =
+type Move =
   | write(Typed)
   | ask_top
   | slide
@@ -144,15 +144,15 @@ type Step =
   | press_same_house
   | switch_backup
 
-// Every kind of step comes once, in any order, and after some typing. A browser is too slow to try
+// Every kind of move comes once, in any order, and after some typing. A browser is too slow to try
 // the hundreds of runs that a test's parameters would bring.
-fn drawn_steps(seed: u8) -> List<Step> {
+fn drawn_moves(seed: u8) -> List<Move> {
   var rng = random.new(seed)
-  var kinds: List<Step> = [
+  var kinds: List<Move> = [
     :ask_top, :slide, :reopen_card, :visit_ledger, :press_same_house, :switch_backup,
   ]
   rng.shuffle(edit kinds)
-  kinds.flat_map(kind => [Step.write(drawn_texts[rng.below(drawn_texts.size)]), kind])
+  kinds.flat_map(kind => [Move.write(drawn_texts[rng.below(drawn_texts.size)]), kind])
 }
 
 test "a season starts at the price that the field shows, or not at all" {
@@ -160,10 +160,10 @@ test "a season starts at the price that the field shows, or not at all" {
   seed = each(0..10)
   tab = asking_900()
   var price: Int? = 900, mistake: Str? = none
-  var steps = drawn_steps(u8(seed))
-  if drawn_texts.get(seed) is some(last) { steps.push(:write(last)) }
-  for step in steps {
-    match step {
+  var moves = drawn_moves(u8(seed))
+  if drawn_texts.get(seed) is some(last) { moves.push(:write(last)) }
+  for move in moves {
+    match move {
       :write(typed) => {
         // This settles the last text, and leaves the new one open.
         tab.press_in(price_field, "enter")
@@ -177,7 +177,7 @@ test "a season starts at the price that the field shows, or not at all" {
       :switch_backup => tab.click("Backup cover")
     }
 
-    (price, mistake) = match step {
+    (price, mistake) = match move {
       :write(typed) => if typed.is_valid { (typed.price, none) } else { (price, typed.shown) }
       :ask_top => (5179, none)
       :slide => (3000, none)

@@ -18,7 +18,7 @@ test "a season can't start with backup that the office can't afford" {
   expect tab.is_enabled("Let the storms come")
 }
 
-test "a double click moves the game on by one step" {
+test "a double click moves the game on only once" {
   tab = open_office()
   skip_the_storms(tab)
   tab.double_click("On to 2028")
