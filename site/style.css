@@ -5,6 +5,8 @@
 :root {
   --font-size: 14px;
   --main-button-height: 42px;
+  /* What's kept clear for the desk's footer, which lies over whatever scrolls beneath it. */
+  --footer-room: 8rem;
   --font-heading: "Iowan Old Style", "Palatino Linotype", Palatino, Georgia, "Liberation Serif", serif;
 }
 
@@ -127,7 +129,7 @@ h2, h3 { font-family: var(--font-heading); letter-spacing: 0 }
 
 /* On a small screen, the card and the desk go below the map, and the main button stays in reach. */
 @media (max-width: 900px), (max-height: 540px) {
-  :root { --footer-room: 8rem; scroll-padding-bottom: var(--footer-room) }
+  :root { scroll-padding-bottom: var(--footer-room) }
   .game { display: block; height: auto; min-height: 100dvh; padding-bottom: var(--footer-room) }
   .stage { display: block }
   .map-card { position: static; width: auto; max-height: none; margin: 4px 10px 10px; box-shadow: none }
@@ -135,5 +137,5 @@ h2, h3 { font-family: var(--font-heading); letter-spacing: 0 }
   .desk { border-left: 0 }
   .desk > footer { position: fixed; inset: auto 0 0; z-index: 4; padding-top: 7px }
   .chart-canvas { max-width: 34rem; margin-inline: auto }
-  .bulk-actions { position: fixed; inset: auto 10px 7.5rem }
+  .bulk-actions { position: fixed; inset: auto 10px calc(var(--footer-room) - 0.5rem) }
 }

@@ -35,7 +35,7 @@ pub live past_hurricanes: List<Storm> = match @chosen {
 pub fn choose(selection: Selection) {
   @latest = (game.office.seed, selection)
   @screen = :map
-  if selection is :island(_) | :house(_) { sight.show_card() }
+  if selection is :island(_) | :house(_) { sight.scroll_to_card() }
 }
 
 pub fn close_card() { @latest = none }

@@ -7,12 +7,14 @@ import ../paint/colors
 import ../rules/money { dollars, short_dollars }
 import ../rules/world { sample_year_count, sample_year_name }
 import ../selection
-import ./map { show_whole_map }
+import ../sight
+import ./map { zoom_all_the_way_out }
 import ./parts { Card, Figure, Key, SplitFigures }
 
 fn map_year(rank: Size) {
   selection.choose(:bad_year(rank))
-  show_whole_map()
+  zoom_all_the_way_out()
+  sight.scroll_to_map_if_hidden()
 }
 
 pub view BadYears() {

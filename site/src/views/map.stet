@@ -47,16 +47,14 @@ fn zoom_by(scale: F64) {
   @camera.follow(Motion { x: @camera.width / 2.0, y: @camera.height / 2.0, scale })
 }
 
-pub fn show_whole_map() {
-  zoom_by(0.0)
-  sight.show_map()
-}
+// A zoom multiplies the scale, and stops where the whole map just fits. So 0 goes all the way out.
+pub fn zoom_all_the_way_out() { zoom_by(0.0) }
 
 // The storms need the whole map.
-task show_all {
+task zoom_out_for_storms {
   run while game.outcome is not none
 
-  zoom_by(0.0)
+  zoom_all_the_way_out()
 }
 
 pub view IslandMap() {
@@ -78,7 +76,7 @@ pub view IslandMap() {
     run while playback.position is not none
     restart on @camera.width, @camera.height
 
-    Window.scroll_into_view("map-frame")
+    sight.scroll_to_map()
   }
 
   <div id="map-frame" class="map" class.stormy={playback.position is not none}>

@@ -15,5 +15,5 @@ section :global(input[type=range]) { width: 100%; margin-block: -5px }
 
 /* A slider that gets the focus scrolls out from under the desk's footer. */
 @media (min-width: 901px) and (min-height: 541px) {
-  section :global(input[type=range]) { scroll-margin-bottom: 8rem }
+  section :global(input[type=range]) { scroll-margin-bottom: var(--footer-room) }
 }

@@ -6,6 +6,7 @@ import ../rules/door { Door }
 import ../rules/money { Dollars }
 import ../rules/price_draft { PriceDraft }
 import ../rules/price_text { read_price }
+import ../sight
 import ./undo { is_undo_key, take_back }
 
 // The draft is the card's, since its buttons replace the text too.
@@ -60,5 +61,5 @@ pub fn go_to_price() {
 
   // If the text were selected, a second press of Space would replace it.
   Window.place_caret("price", document.element("input#price").value)
-  Window.scroll_into_view("pricing")
+  sight.scroll_to_price()
 }

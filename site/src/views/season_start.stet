@@ -2,6 +2,7 @@
 import ../game
 import ../playback
 import ../selection
+import ../sight
 import ./price_field { go_to_price, is_price_mistyped }
 
 live can_start = game.office.is_selling
@@ -28,7 +29,5 @@ fn let_storms_come() {
     playback.start()
   }
 
-  // On a phone, the map may be out of sight. The cash is shown too, if there's room for both.
-  Window.scroll_into_view("top-bar")
-  Window.scroll_into_view("map-frame")
+  sight.scroll_to_cash_and_map()
 }

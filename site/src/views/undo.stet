@@ -2,6 +2,7 @@
 import widgets/shortcuts
 import ../game
 import ../selection
+import ../sight
 
 pub const undo_keys = "mod+z"
 
@@ -13,6 +14,5 @@ pub fn take_back() {
   if not game.take_back() { return }
   if game.office.is_selling and game.office.seed == seed { return }
   selection.return_to_map()
-  Window.scroll("desk", 0, 0)
-  Window.scroll_into_view("top-bar")  // On a phone, the map may be out of sight.
+  sight.scroll_to_top()
 }
