@@ -17,16 +17,16 @@ pub live can_undo = @steps.can_undo()
 live saved =
   storage.slot("office", Office(first_seed), area: :unsent, on.outside_change: @steps.forget())
 
-// Earlier versions of the page saved here. Their game stands until this one saves a move.
-live older_save = storage.slot("office", Office(first_seed))
+// The page used to save in the default area. A game there stands until the next move is saved.
+live former_slot = storage.slot("office", Office(first_seed))
 live has_saved = @saved.found is not none or @saved.is_unreadable
 
-pub live office = if @has_saved { @saved.value } else { @older_save.value }
+pub live office = if @has_saved { @saved.value } else { @former_slot.value }
 
 pub live is_save_unreadable = if @has_saved {
   @saved.is_unreadable
 } else {
-  @older_save.is_unreadable
+  @former_slot.is_unreadable
 }
 
 // The seed is a value of its own, so that the world is only made again when that changes.
@@ -45,7 +45,7 @@ tested claim if @outcome is not none { not @can_undo }
 fn is_out_of_date() -> Bool {
   shown = copy @office
   @saved.read_again()
-  @older_save.read_again()
+  @former_slot.read_again()
   @office != shown
 }
 
@@ -61,7 +61,7 @@ fn move_to(next: Office, slider: Slider? = none) {
 pub fn give(orders: [Order], slider: Slider? = none) {
   if is_out_of_date() { return }
   changed = @office.after(orders, @world)
-  if changed != @office { move_to(changed, slider: slider) }
+  if not changed.is_same_game(@office) { move_to(changed, slider: slider) }
 }
 
 pub fn end_slide() { @steps.end_slide() }

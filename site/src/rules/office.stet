@@ -6,6 +6,8 @@ import ./money { Dollars }
 import ./settlement { Backing, Split }
 import ./world { Seed, World, season_count }
 
+part office_limit
+
 pub const starting_cash = 200_000
 
 // Each branch costs this much more than the last, and the first is free.
@@ -39,8 +41,8 @@ pub type Office {
   // The price that's offered to each house. It stands from season to season.
   pub readonly prices: Map<Int, Dollars> = Map(),
   pub readonly backup_threshold: Dollars? = none,
-  // A save from before there were limits has a threshold without one, so ask `limit()`.
-  backup_limit: Limit? = none,
+  // Read this through `limit()`, in office_limit.stet, which also tells of old saves.
+  stored_limit: Limit? = none,
   // This is only for the briefing, to say what has changed.
   pub readonly last_terms: Terms? = none,
   // What has gone on branches and shutters this season.
@@ -54,12 +56,12 @@ pub type Office {
       + @ledger.sum(it => it.premiums - it.backup - it.building - it.claims.office)
       - @building
   // No office has a larger limit than its grade allows.
-  claim if @backup_limit is some(limit) { limit <= largest_limit(@grade) }
+  claim if @stored_limit is some(limit) { limit <= largest_limit(@grade) }
   // Only closing a season writes in the ledger, or changes an office that has stopped selling.
   claim every pub method except [record] { identical(@ledger, old @ledger) }
   claim every pub method except [record] { old @is_selling or identical(self, old self) }
 
-pub Office is Json
+pub Office is Json { stored_limit as "backup_limit" }
 
 pub fn Office.new(seed: Seed) -> Office { Office { seed } }
 
@@ -76,33 +78,6 @@ pub fn Office.season(self) -> Size {
 }
 
 pub fn Office.branch_price(self) -> Dollars { @branches.size * branch_price_step }
-
-// The limit on this season's cover. An old save's starts at the most allowed, unless its storms are
-// in sight, when it has none.
-pub fn Office.limit(self) -> Limit? {
-  if @backup_threshold is none { return none }
-  if @is_selling { @backup_limit else largest_limit(@grade) } else { @backup_limit }
-}
-
-// An old save's limit is written down as its backup is changed, which the player can't see.
-pub fn Office.is_same_game(self, other: Office) -> Bool {
-  Office { ..self, backup_limit: @limit() } == Office { ..other, backup_limit: other.limit() }
-}
-
-// The backup cover that the office wants this season.
-pub fn Office.backing(self) -> Backing? {
-  claim result?.threshold == @backup_threshold
-  claim if @limit() is some(limit) {
-    result?.limit == Dollars(limit)
-  } else {
-    result?.limit is none
-  }
-
-  Backing { threshold: try @backup_threshold, limit: @limit().map(it => Dollars(it)) }
-}
-
-// Only an old save has cover without a limit, and only while its storms are in sight.
-pub fn Office.is_on_old_terms(self) -> Bool { @backup_threshold is not none and @limit() is none }
 
 pub spec fn earned_rate(ledger: [Entry]) -> Int {
   last = ledger.last() else return 100
@@ -154,10 +129,10 @@ spec fn has_followed(before: Office, after: Office, order: Order, world: World) 
       and identical(after, Office {
         ..before,
         backup_threshold: threshold,
-        backup_limit: after.backup_limit,
+        stored_limit: after.stored_limit,
       })
     :set_limit(limit) =>
-      after.limit() == limit and identical(after, Office { ..before, backup_limit: limit })
+      after.limit() == limit and identical(after, Office { ..before, stored_limit: limit })
   }
 }
 
@@ -199,12 +174,14 @@ pub fn Office.follow(edit self, order: Order, world: World) -> ignorable Bool {
       @shutters.push(id)
     }
     :set_backup(threshold) => {
-      @backup_limit = if threshold is none { none } else { @limit() else largest_limit(@grade) }
+      // New cover starts at the most allowed.
+      if @backup_threshold is none { @stored_limit = none }
       @backup_threshold = threshold
+      @store_limit()
     }
     :set_limit(limit) => {
       if @backup_threshold is none or limit > largest_limit(@grade) { return false }
-      @backup_limit = limit
+      @stored_limit = limit
     }
   }
 
@@ -227,7 +204,7 @@ fn Office.spend(edit self, price: Dollars) -> Bool {
 }
 
 pub fn Office.stop_selling(edit self) {
-  claim identical(self, Office { ..old self, backup_limit: @backup_limit, is_selling: false })
+  claim identical(self, Office { ..old self, stored_limit: @stored_limit, is_selling: false })
 
   // The season starts with the cover that the desk showed, whose limit the grade allows.
   claim @backing() == old @backing()
@@ -237,7 +214,7 @@ pub fn Office.stop_selling(edit self) {
 
   claim if old @is_selling { not @is_on_old_terms() }
 
-  if @is_selling { @backup_limit = @limit() }
+  if @is_selling { @store_limit() }
   @is_selling = false
 }
 
@@ -264,5 +241,5 @@ pub fn Office.record(edit self, entry: Entry, grade: Grade) {
   @ledger.push(entry)
   @is_selling = not @is_finished()
   if @is_selling { @grade = grade }
-  @backup_limit = bought.map(it => min(it, largest_limit(@grade)))
+  @stored_limit = bought.map(it => min(it, largest_limit(@grade)))
 }

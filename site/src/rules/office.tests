@@ -113,3 +113,15 @@ test "an old save's rate is what its whole ledger has earned, unless its storms 
   pass_season(edit office, :a)
   expect office.rate() == 155 and office.limit() == (if is_selling { 100_000 } else { 400_000 })
 }
+
+test "a save's limit keeps its name, and storing an old save's leaves it the same game" {
+  old_save = `{"seed":1,"cash":200000,"grade":"b","branches":[],"shutters":[],"prices":[],`
+    + `"backup_threshold":0,"building":0,"is_selling":true,"ledger":[]}`
+  before = json.decode<Office>(old_save)
+  for limit in [250_000, 50_000] {
+    after = before.after([:set_limit(limit)], tiny_world())
+    saved = old_save.replace(`"building"`, "\"backup_limit\":{limit},\"building\"")
+    expect json.encode(after) == saved and json.decode<Office>(saved).limit() == limit
+    expect after.is_same_game(before) == (limit == 250_000)
+  }
+}

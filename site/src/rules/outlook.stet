@@ -139,7 +139,7 @@ pub fn Outlook.odds(self) -> Odds {
 // The odds that some orders would leave, or none if they'd change nothing.
 pub fn foretell(world: World, office: Office, orders: [Order]) -> Odds? {
   spec pressed = office.after(orders, world)
-  claim (result is none) == (pressed == office)
+  claim (result is none) == pressed.is_same_game(office)
   claim if result is some(odds) {
     odds == Outlook(world, pressed, doors_of(world, pressed)).odds()
   }
@@ -148,7 +148,7 @@ pub fn foretell(world: World, office: Office, orders: [Order]) -> Odds? {
   claim office.is_selling or result is none
 
   changed = office.after(orders, world)
-  if changed == office { return none }
+  if changed.is_same_game(office) { return none }
   Outlook(world, changed, doors_of(world, changed)).odds()
 }
 

@@ -40,7 +40,7 @@ view Backup() {
         on.change={game.give([:set_backup(if checked { first_threshold } else { none })])}
       />
     </header>
-    if game.office.backup_threshold is some(threshold) {
+    if game.office.backup_threshold is some(threshold) and game.office.limit() is some(limit) {
       <p>
         "Your backer pays the season's claims above " <b class="threshold">{dollars(threshold)}</b>
       </p>
@@ -52,7 +52,6 @@ view Backup() {
         value={thresholds.count(stop => stop < threshold)}
         on.input={game.give([:set_backup(thresholds[value])], slider: :threshold)}
       />
-      limit = game.office.limit() else @most
       <p>"It pays no more than a limit of " <b class="limit">{dollars(limit)}</b></p>
       <GameSlider
         aria-label="The most that the backer pays"
