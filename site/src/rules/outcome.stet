@@ -4,7 +4,7 @@ import ./door { Door, doors_of }
 import ./money { Dollars }
 import ./office { Entry, Office }
 import ./outlook { Outlook }
-import ./settlement { Funds, Split, add_up, are_paid_from, is_backers_due, nobody_jumps_the_queue }
+import ./settlement { Funds, Split, add_up, are_paid_from, nobody_jumps_the_queue }
 import ./storm { Mph, Storm }
 import ./world { World }
 
@@ -26,21 +26,15 @@ fn Outcome.new(world: World, season: Size, doors: [Door], funds: Funds) -> Outco
   claim are_losses_of(result.claims.map(it => it.loss), result.storms, doors)
   claim are_in_order(result.claims.map(it => it.loss))
 
-  // The office never pays more than it has, and leaves nobody unpaid while it has a dollar.
-  claim result.claims.sum(it => it.split.office) <= funds.cash
+  // After each claim, the backer has paid exactly its due, and the office all the rest that it can.
+  claim are_paid_in_turn(result.claims, funds)
+
+  // These two only repeat that for the season's totals. The proof of `outcome_of` leans on the
+  // first, and that of `close_season` on the second.
+  claim are_paid_from(result.claims.map(it => it.split), funds)
   claim if result.claims.sum(it => it.split.unpaid) > 0 {
     result.claims.sum(it => it.split.office) == funds.cash
   }
-
-  // The backer pays exactly what's above the threshold, up to its limit, even in a bankruptcy.
-  claim is_backers_due(
-    result.claims.sum(it => it.split.backer),
-    result.claims.sum(it => it.loss.amount),
-    funds,
-  )
-
-  // All of that holds after each claim too, which decides how every one of them is divided.
-  claim are_paid_in_turn(result.claims, funds)
 
   storms = world.seasons[season].storms
   Outcome { storms, claims: settled(losses(storms, doors), funds) }
@@ -145,7 +139,6 @@ fn settled(all_losses: [Loss], funds: Funds) -> List<Claim> {
   claim result.size == all_losses.size
   claim identical(result.map(it => it.loss), all_losses)
   claim are_paid_in_turn(result, funds)
-  claim is_backers_due(result.sum(it => it.split.backer), result.sum(it => it.loss.amount), funds)
 
   splits = funds.settle(all_losses.map(loss => loss.amount))
   List.filled_by(all_losses.size, i => Claim { loss: all_losses[i], split: splits[i] })

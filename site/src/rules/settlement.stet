@@ -73,9 +73,6 @@ pub spec fn nobody_jumps_the_queue(splits: [Split]) -> Bool {
 pub fn Funds.settle(self, amounts: [Dollars]) -> List<Split> {
   claim result.size == amounts.size
   claim every i, split in result { split.office + split.backer + split.unpaid == amounts[i] }
-  claim result.sum(split => split.office) <= @cash
-  claim if result.sum(split => split.unpaid) > 0 { result.sum(split => split.office) == @cash }
-  claim is_backers_due(result.sum(split => split.backer), amounts.sum(), self)
 
   // First come, first served: the first few are paid just as if no more were coming.
   claim every count in 0..=result.size { are_paid_from(result[..count], self) }
