@@ -1,14 +1,4 @@
-pub const cottage = House {
-  id: 0,
-  island: 0,
-  street: "Surf Road",
-  number: 1,
-  family: "Baptiste",
-  place: Point {},
-  site: :beach,
-  walls: :timber,
-  value: 100_000,
-}
+import ../helpers/houses { cottage }
 
 test "damage grows with the square of the wind above what the walls can take" {
   expect [60, 70, 110, 160, 250].map(wind => cottage.damage(wind, false))

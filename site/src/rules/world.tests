@@ -1,4 +1,4 @@
-import ./house { cottage }
+import ../helpers/houses { cottage }
 import ./household { Risk }
 import ./market { Needs, Offer }
 import ./point { Point }
